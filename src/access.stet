@@ -1,0 +1,43 @@
+// Who may do what. Handlers look inside rows only through these functions, and don't test the
+// caller themselves.
+//
+// A member may do anything with their own rows, and nothing with anyone else's.
+
+import server/http
+import server/private_rows { Private, Reader }
+import server/saved_state { Tx }
+import ./site { Site }
+import ./state { State }
+
+// Who is asking. The field is private, so that handlers can't test a role or read a row themselves.
+pub check Viewer { reader: Reader }
+
+pub fn viewer_for(caller: http.SignedIn<Text>) -> Viewer {
+  claim result.reader.owner == caller.id
+
+  Viewer { reader: private_rows.read_as(caller.id) }
+}
+
+// Who a change is for, which a handler can't set. Use this inside a change, so that a proof of the
+// rules knows it too.
+pub fn writer_for(tx: Tx) -> Viewer {
+  claim result.reader.owner == tx.user_id
+
+  Viewer { reader: private_rows.read_as(tx.user_id) }
+}
+
+// The key of one of the viewer's own rows.
+pub fn Viewer.key(self, id: Str) -> (Text, Text) { (@reader.owner, id) }
+
+// Returns none if the viewer may not see this row.
+fn Viewer.open<T: Copy>(self, stored: Private<T>) -> T? {
+  claim (result is not none) == (stored.owner == @reader.owner)
+
+  stored.read(@reader)
+}
+
+// The viewer's sites with their ids, oldest first.
+pub fn Viewer.sites(self, state: State) -> List<(Text, Site)> {
+  rows = state.sites.all().under(@reader.owner).to_list()
+  rows.filter_map((((_, id), stored)) => (id, try @open(stored)))
+}

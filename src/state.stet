@@ -1,0 +1,39 @@
+// The stored data, and the rules that it follows. Rows are kept in memory, and each change is
+// synced to a log on disk before its response is sent.
+import server/private_rows { Private }
+import server/saved_state { Tx }
+import server/store
+import ./site { Site }
+
+const max_sites = 1_000
+
+// A row's key is its owner and its id. Only access.stet can look inside a `Private` row.
+pub type State { pub sites: store.Table<(Text, Text), Private<Site>> = store.Table() }
+pub State is store.Tables
+
+pub const database = saved_state.Database<State>.new()
+
+// Deletes a removed member's rows. The library calls it as that member.
+pub fn State.remove_member(edit self, edit tx: Tx, _member_id: Str) {
+  State { sites: _ } = self  // A new table won't compile until it's listed here.
+  _ = @sites.remove_range(:under(tx.user_id))
+}
+
+pub State is saved_state.Stored {
+  keeps_members = true
+
+  // This runs after every change, whichever route made it. If a rule is broken, nothing is saved.
+  fn rules(before: State, after: State, edit tx: Tx) {
+    State { sites } = after  // A new table won't compile until it's listed here.
+
+    only_own_sites = sites.all_changes(before.sites, ((owner, _), _, _) => owner == tx.user_id)
+      and sites.all_new_values(before.sites, row => row.owner, id => id == tx.user_id)
+    tx.guard_rule("a member can change only their own sites", only_own_sites)
+
+    tx.guard_rule(
+      "a member has at most 1,000 sites",
+      sites.count_under(tx.user_id) <= max_sites,
+      message: "You have too many sites.",
+    )
+  }
+}

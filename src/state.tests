@@ -1,0 +1,40 @@
+// These tests break each rule in `State.rules` on purpose. The routes never do, so nothing else
+// would notice if a rule were weakened or removed.
+
+// Returns whether the rules let `user_id` make this edit, starting from a State in which Ann has
+// one site.
+fn is_allowed(user_id: Str, make_edit: fn(edit State)) -> Bool {
+  var before = State {}
+  add_site(edit before, "ann", 0)
+  var after = copy before, tx = saved_state.fake_tx(user_id, Moment.epoch())
+  make_edit(edit after)
+  saved_state.run_rules(before, after, edit tx)
+  tx.broken_rule is none
+}
+
+fn garden() -> Site {
+  Site { name: "Garden", latitude: 51.5, longitude: 0.0, elevation: 40.0, min_altitude: 20.0 }
+}
+
+fn add_site(edit state: State, owner: Str, number: Int) {
+  state.sites.put((owner, "{number}"), Private(owner, garden()))
+}
+
+test "a member can change only their own sites" {
+  expect is_allowed("ann", state => state.sites.remove(("ann", "0")))
+  expect not is_allowed("bo", state => state.sites.remove(("ann", "0")))
+  expect not is_allowed("bo", state => add_site(edit state, "ann", 1))
+  expect not is_allowed("bo", state => state.sites.insert(("bo", "1"), Private("ann", garden())))
+}
+
+test "a member has at most 1,000 sites" {
+  expect is_allowed("ann", state => for i in 1..1_000 { add_site(edit state, "ann", i) })
+  expect not is_allowed("ann", state => for i in 1..1_001 { add_site(edit state, "ann", i) })
+}
+
+test "a removed member's rows are deleted, and nobody else's are" {
+  var state = State {}, tx = saved_state.fake_tx("ann", Moment.epoch())
+  for owner in ["ann", "bo"] { add_site(edit state, owner, 0) }
+  state.remove_member(edit tx, "ann")
+  expect state.sites.size() == 1 and state.sites.has(("bo", "0"))
+}
