@@ -3,6 +3,7 @@
 //
 // A member may do anything with their own rows, and nothing with anyone else's.
 
+import error
 import server/http
 import server/private_rows { Private, Reader }
 import server/saved_state { Tx }
@@ -36,8 +37,13 @@ fn Viewer.open<T: Copy>(self, stored: Private<T>) -> T? {
   stored.read(@reader)
 }
 
-// The viewer's sites with their ids, oldest first.
+// The viewer's sites with their ids.
 pub fn Viewer.sites(self, state: State) -> List<(Text, Site)> {
   rows = state.sites.all().under(@reader.owner).to_list()
   rows.filter_map((((_, id), stored)) => (id, try @open(stored)))
+}
+
+// Someone else's site gets 404, as if it didn't exist.
+pub fn Viewer.site(self, state: State, id: Str) -> Site {
+  error.found(@open(error.found(state.sites.get(@key(id)))))
 }

@@ -14,3 +14,8 @@ pub fn log_in(name: Str) -> TestClient {
 }
 
 pub const greenwich = `{"name":"Greenwich","latitude":51.4769,"longitude":-0.0005,"elevation":46,"min_altitude":20,"time_zone":"Europe/London"}`
+
+// Returns the new site's id.
+pub fn add_site(member: TestClient, site: Str = greenwich) -> Text {
+  member.post("/sites", site).text_at("id")
+}

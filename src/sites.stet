@@ -13,6 +13,9 @@ pub fn add_routes(edit router: http.Router<Text>) {
 
   // allow(mass-assignment): a Site has only what its owner chooses.
   router.write("POST /sites", create)
+  router.read("GET /sites/:id", show)
+  router.write("PATCH /sites/:id", change)
+  router.write("DELETE /sites/:id", delete)
 }
 
 data SiteResponse is Json { id: Text, site: format.Flat<Site> }
@@ -35,5 +38,29 @@ fn create(caller: SignedIn<Text>, request: Request, new: Site) -> Response {
     id = tx.new_id()
     state.sites.insert(access.writer_for(tx).key(id), Private(tx.user_id, new))
     Created(response_for(id, new)).respond()
+  })
+}
+
+fn show(caller: SignedIn<Text>, request: Request, id: Str) -> SiteResponse {
+  database.read(request, state => response_for(id, access.viewer_for(caller).site(state, id)))
+}
+
+fn change(caller: SignedIn<Text>, request: Request, id: Str, patch: http.Patch<Site>) -> Response {
+  database.write(request, caller, (state, tx) => {
+    viewer = access.writer_for(tx)
+
+    // allow(mass-assignment): a Site has only what its owner chooses.
+    edited = patch.applied_to(viewer.site(state, id))
+    state.sites.put(viewer.key(id), Private(tx.user_id, edited))
+    http.json_of(200, response_for(id, edited))
+  })
+}
+
+fn delete(caller: SignedIn<Text>, request: Request, id: Str) -> Response {
+  database.write(request, caller, (state, tx) => {
+    viewer = access.writer_for(tx)
+    _ = viewer.site(state, id)  // This fails unless the viewer has such a site.
+    state.sites.remove(viewer.key(id))
+    http.empty(204)
   })
 }

@@ -1,5 +1,6 @@
+import tasks
 import server/scenarios { anonymous, kill, start, stored_rows }
-import ./scenes { greenwich, sign_up, with_server }
+import ./scenes { add_site, greenwich, sign_up, with_server }
 
 with scenarios
 
@@ -37,5 +38,41 @@ test "a site that can't be on Earth is refused, and the reply names the field" {
     }
 
     expect ann.get("/sites").int_at("sites.size") == 0
+  })
+}
+
+test "an edit changes only the fields that it names, and a bad one changes nothing" {
+  with_server(() => {
+    ann = sign_up("ann")
+    path = "/sites/{add_site(ann)}"
+    expected = ann.get(path).body.replace(`"min_altitude":20`, `"min_altitude":35.5`)
+
+    expect ann.patch(path, `{"min_altitude":35.5}`).body == expected
+    expect ann.patch(path, `{"name":"Pole","latitude":91}`).status() == 400
+    expect ann.get(path).body == expected
+  })
+}
+
+test "two edits at once are both kept" {
+  with_server(() => {
+    ann = sign_up("ann")
+    path = "/sites/{add_site(ann)}"
+    edits = [`{"latitude":10}`, `{"min_altitude":30}`]
+    statuses = simulate(only: [], () => tasks.map_index(2, i => ann.patch(path, edits[i]).status()))
+    expect statuses == [200, 200]
+
+    edited = ann.get(path)
+    expect edited.int_at("latitude") == 10 and edited.int_at("min_altitude") == 30
+  })
+}
+
+test "when two requests delete the same site, only one succeeds" {
+  with_server(() => {
+    ann = sign_up("ann")
+    path = "/sites/{add_site(ann)}"
+    statuses = simulate(only: [], () => tasks.map_index(2, _ => ann.delete(path).status()))
+    expect statuses.has(204) and statuses.has(404)
+    expect ann.get(path).status() == 404
+    expect ann.patch(path, `{"latitude":10}`).status() == 404
   })
 }
