@@ -7,6 +7,7 @@ import error
 import server/http
 import server/private_rows { Private, Reader }
 import server/saved_state { Tx }
+import ./catalog { ObjectList }
 import ./site { Site }
 import ./state { State }
 
@@ -46,4 +47,23 @@ pub fn Viewer.sites(self, state: State) -> List<(Text, Site)> {
 // Someone else's site gets 404, as if it didn't exist.
 pub fn Viewer.site(self, state: State, id: Str) -> Site {
   error.found(@open(error.found(state.sites.get(@key(id)))))
+}
+
+// Describes each of the viewer's lists. They can be long, so this doesn't gather them all first.
+pub fn Viewer.map_lists<T: Owned>(
+  self,
+  state: State,
+  describe: fn(Str, ObjectList) -> T,
+) -> List<T> {
+  var described = List<T>()
+  for row in state.lists.all().under(@reader.owner) {
+    if @open(row.value()) is some(list) { described.push(describe(row.key().1, list)) }
+  }
+
+  described
+}
+
+// Someone else's list gets 404, as if it didn't exist.
+pub fn Viewer.list(self, state: State, id: Str) -> ObjectList {
+  error.found(@open(error.found(state.lists.get(@key(id)))))
 }

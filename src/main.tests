@@ -2,9 +2,9 @@
 import tasks
 import server/access_test { Customer }
 import server/request_search
-import server/scenarios { Reply, TestClient, anonymous, day, stored_rows, wait }
+import server/scenarios { Reply, TestClient, anonymous, becomes_true, day, stored_rows, wait }
 import server/two_worlds
-import ./scenes { greenwich, log_in, sign_up, with_server }
+import ./scenes { greenwich, log_in, showpieces, sign_up, with_server }
 
 fn add_site_once(client: TestClient, i: Int) -> Reply {
   client.with_header("idempotency-key", "key-{i}").post("/sites", greenwich)
@@ -34,6 +34,7 @@ test "whatever fails, an acknowledged site is kept and a retry doesn't save it t
 fn set_up_customer(name: Str) -> Customer {
   (owner, spare) = (sign_up(name), log_in(name))
   _ = owner.post("/sites", greenwich.replace("Greenwich", "{name}'s garden"))
+  _ = owner.post("/lists", showpieces.replace("Showpieces", "{name}'s favorites"))
   Customer { people: [owner], leavers: [(spare, spare.new_request("POST", "/logout", ""))] }
 }
 
@@ -47,24 +48,29 @@ test "no sequence of requests breaks a rule" (seed: request_search.Seed) with sc
   request_search.run(with_server, seed, set_up_customer)
 }
 
-// This runs in two worlds, and Ann adds her site in only one. Then Bo and a guest try every route,
+// This runs in two worlds, and Ann adds them in only one. Then Bo and a guest try every route,
 // and the test fails if they're sent anything different.
-test "nobody else can tell that Ann has a site" with scenarios {
+test "nobody else can tell that Ann has a site or a list" with scenarios {
   two_worlds.run(with_server, worlds => {
     (ann, bo) = (set_up_customer("ann").people[0], set_up_customer("bo").people[0])
-    _ = worlds.secretly(
-      owner: ann,
-      outsiders: [bo, anonymous()],
-      () => ann.post("/sites", greenwich),
-    )
+    _ = worlds.secretly(owner: ann, outsiders: [bo, anonymous()], () => {
+      _ = ann.post("/sites", greenwich)
+      ann.post("/lists", showpieces)
+    })
   })
 }
 
-test "an old session needs the password to delete the account" with scenarios {
+test "an old session needs the password to delete the account, and its rows go with it"
+    with scenarios {
   with_server(() => {
     ann = sign_up("ann")
+    _ = (ann.post("/sites", greenwich), ann.post("/lists", showpieces))
     wait(day)
     expect ann.delete("/me").status() == 403
     expect ann.call("DELETE", "/me", `{"password":"ann password"}`).status() == 204
+    expect becomes_true(
+      1m,
+      () => stored_rows("sites").is_empty() and stored_rows("lists").is_empty(),
+    )
   })
 }

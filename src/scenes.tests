@@ -19,3 +19,14 @@ pub const greenwich = `{"name":"Greenwich","latitude":51.4769,"longitude":-0.000
 pub fn add_site(member: TestClient, site: Str = greenwich) -> Text {
   member.post("/sites", site).text_at("id")
 }
+
+// From Greenwich, the first rises and sets, the second is circumpolar, and the third never rises.
+pub const showpieces = `{"name":"Showpieces","objects":[`
+  + `{"name":"M42","ra_hours":5.5881,"dec_degrees":-5.3911},`
+  + `{"name":"M81","ra_hours":9.9259,"dec_degrees":69.0653},`
+  + `{"name":"47 Tucanae","ra_hours":0.4016,"dec_degrees":-72.0813}]}`
+
+// Returns the new list's id.
+pub fn add_list(member: TestClient, list: Str = showpieces) -> Text {
+  member.post("/lists", list).text_at("id")
+}

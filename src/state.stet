@@ -3,20 +3,27 @@
 import server/private_rows { Private }
 import server/saved_state { Tx }
 import server/store
+import ./catalog { ObjectList }
 import ./site { Site }
 
 const max_sites = 1_000
+const max_lists = 100
 
 // A row's key is its owner and its id. Only access.stet can look inside a `Private` row.
-pub type State { pub sites: store.Table<(Text, Text), Private<Site>> = store.Table() }
+pub type State {
+  pub sites: store.Table<(Text, Text), Private<Site>> = store.Table(),
+  pub lists: store.Table<(Text, Text), Private<ObjectList>> = store.Table(),
+}
+
 pub State is store.Tables
 
 pub const database = saved_state.Database<State>.new()
 
 // Deletes a removed member's rows. The library calls it as that member.
 pub fn State.remove_member(edit self, edit tx: Tx, _member_id: Str) {
-  State { sites: _ } = self  // A new table won't compile until it's listed here.
+  State { sites: _, lists: _ } = self  // A new table won't compile until it's listed here.
   _ = @sites.remove_range(:under(tx.user_id))
+  _ = @lists.remove_range(:under(tx.user_id))
 }
 
 pub State is saved_state.Stored {
@@ -24,16 +31,26 @@ pub State is saved_state.Stored {
 
   // This runs after every change, whichever route made it. If a rule is broken, nothing is saved.
   fn rules(before: State, after: State, edit tx: Tx) {
-    State { sites } = after  // A new table won't compile until it's listed here.
+    State { sites, lists } = after  // A new table won't compile until it's listed here.
 
     only_own_sites = sites.all_changes(before.sites, ((owner, _), _, _) => owner == tx.user_id)
       and sites.all_new_values(before.sites, row => row.owner, id => id == tx.user_id)
     tx.guard_rule("a member can change only their own sites", only_own_sites)
 
+    only_own_lists = lists.all_changes(before.lists, ((owner, _), _, _) => owner == tx.user_id)
+      and lists.all_new_values(before.lists, row => row.owner, id => id == tx.user_id)
+    tx.guard_rule("a member can change only their own lists", only_own_lists)
+
     tx.guard_rule(
       "a member has at most 1,000 sites",
       sites.count_under(tx.user_id) <= max_sites,
       message: "You have too many sites.",
+    )
+
+    tx.guard_rule(
+      "a member has at most 100 lists",
+      lists.count_under(tx.user_id) <= max_lists,
+      message: "You have too many lists.",
     )
   }
 }

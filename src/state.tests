@@ -2,10 +2,11 @@
 // would notice if a rule were weakened or removed.
 
 // Returns whether the rules let `user_id` make this edit, starting from a State in which Ann has
-// one site.
+// one site and one list.
 fn is_allowed(user_id: Str, make_edit: fn(edit State)) -> Bool {
   var before = State {}
   add_site(edit before, "ann", 0)
+  add_list(edit before, "ann", 0)
   var after = copy before, tx = saved_state.fake_tx(user_id, Moment.epoch())
   make_edit(edit after)
   saved_state.run_rules(before, after, edit tx)
@@ -20,11 +21,32 @@ fn add_site(edit state: State, owner: Str, number: Int) {
   state.sites.put((owner, "{number}"), Private(owner, garden()))
 }
 
+fn empty_list() -> ObjectList { ObjectList { name: "Nothing yet", objects: [] } }
+
+fn add_list(edit state: State, owner: Str, number: Int) {
+  state.lists.put((owner, "{number}"), Private(owner, empty_list()))
+}
+
 test "a member can change only their own sites" {
   expect is_allowed("ann", state => state.sites.remove(("ann", "0")))
   expect not is_allowed("bo", state => state.sites.remove(("ann", "0")))
   expect not is_allowed("bo", state => add_site(edit state, "ann", 1))
   expect not is_allowed("bo", state => state.sites.insert(("bo", "1"), Private("ann", garden())))
+}
+
+test "a member can change only their own lists" {
+  expect is_allowed("ann", state => state.lists.remove(("ann", "0")))
+  expect not is_allowed("bo", state => state.lists.remove(("ann", "0")))
+  expect not is_allowed("bo", state => add_list(edit state, "ann", 1))
+  expect not is_allowed(
+    "bo",
+    state => state.lists.insert(("bo", "1"), Private("ann", empty_list())),
+  )
+}
+
+test "a member has at most 100 lists" {
+  expect is_allowed("ann", state => for i in 1..100 { add_list(edit state, "ann", i) })
+  expect not is_allowed("ann", state => for i in 1..101 { add_list(edit state, "ann", i) })
 }
 
 test "a member has at most 1,000 sites" {
@@ -34,7 +56,12 @@ test "a member has at most 1,000 sites" {
 
 test "a removed member's rows are deleted, and nobody else's are" {
   var state = State {}, tx = saved_state.fake_tx("ann", Moment.epoch())
-  for owner in ["ann", "bo"] { add_site(edit state, owner, 0) }
+  for owner in ["ann", "bo"] {
+    add_site(edit state, owner, 0)
+    add_list(edit state, owner, 0)
+  }
+
   state.remove_member(edit tx, "ann")
   expect state.sites.size() == 1 and state.sites.has(("bo", "0"))
+  expect state.lists.size() == 1 and state.lists.has(("bo", "0"))
 }
