@@ -1,0 +1,78 @@
+// When a night begins and ends at a place, and when its sky is dark.
+import json { Json }
+import time
+import zone { Zone }
+import ./site { Latitude, Longitude }
+import ./sky { Instant }
+
+// The formulas in sky.stet lose accuracy far from the year 2000.
+pub type NightDate = time.Date where 1900 <= it.year <= 2200, "must be in the years 1900 to 2200"
+
+// It includes its start, but not its end.
+pub data Span is Json { start: Instant, end: Instant } where start < end
+
+const day = 86_400
+const seconds_per_degree = 240.0  // how fast the Sun crosses the sky
+
+// The sky is astronomically dark while the center of the Sun is below this altitude.
+const twilight_limit = -18.0
+
+// The night that begins on `date`, from the Sun's transit on that day to its next one.
+pub fn night_of(date: NightDate, longitude: Longitude, time_zone: Zone) -> Span {
+  utc_noon = date.day_number() * day + day / 2
+  var mean_noon = utc_noon - seconds_to_turn(longitude)
+
+  // The date line bends, so the calendar in Samoa, say, is a day ahead of its longitude.
+  clock_noon = utc_noon - time_zone.offset_at(Moment.from_seconds(mean_noon)).seconds
+  if mean_noon - clock_noon > day / 2 { mean_noon -= day }
+  if clock_noon - mean_noon > day / 2 { mean_noon += day }
+
+  Span { start: solar_noon(mean_noon, longitude), end: solar_noon(mean_noon + day, longitude) }
+}
+
+fn solar_noon(mean_noon: Instant, longitude: Longitude) -> Instant {
+  mean_noon - seconds_to_turn(sky.sun(mean_noon).hour_angle(longitude, mean_noon))
+}
+
+fn seconds_to_turn(degrees: F64) -> Int {
+  (degrees * seconds_per_degree).round().to_int() else panic("an angle is finite")
+}
+
+// The dark stretch around the Sun's lowest point, or none if twilight lasts all night. Near a pole
+// it may reach either end of the night.
+//
+// This follows the Sun minute by minute. The usual formula holds its declination fixed, which goes
+// badly wrong where it only grazes the limit.
+pub fn darkness_in(night: Span, latitude: Latitude, longitude: Longitude) -> Span? {
+  claim if result is some(dark) { night.start <= dark.start and dark.end <= night.end }
+
+  var lowest = night.start, lowest_altitude = F64.infinity()
+  for at in night.start..night.end by 60 {
+    altitude = sun_altitude(latitude, longitude, at)
+    if altitude < lowest_altitude {
+      lowest = at
+      lowest_altitude = altitude
+    }
+  }
+
+  if lowest_altitude >= twilight_limit { return none }
+
+  var first = lowest, last = lowest
+  for step in [60, 1] {
+    while first - step >= night.start and is_dark(latitude, longitude, first - step) {
+      first -= step
+    }
+
+    while last + step < night.end and is_dark(latitude, longitude, last + step) { last += step }
+  }
+
+  Span { start: first, end: last + 1 }
+}
+
+fn sun_altitude(latitude: Latitude, longitude: Longitude, at: Instant) -> F64 {
+  sky.sun(at).altitude(latitude, longitude, at)
+}
+
+fn is_dark(latitude: Latitude, longitude: Longitude, at: Instant) -> Bool {
+  sun_altitude(latitude, longitude, at) < twilight_limit
+}

@@ -1,0 +1,81 @@
+import tzdata
+import ./model { DrawnDay, DrawnLatitude, DrawnLongitude, date, hundredths, tolerance, utc }
+
+fn night_at(day_text: Str, longitude: F64, zone_name: Str = "UTC") -> Span {
+  night_of(date(day_text), longitude, tzdata.load(zone_name) else panic("that's a zone"))
+}
+
+fn darkness_at(day_text: Str, latitude: F64, longitude: F64) -> Span? {
+  darkness_in(night_at(day_text, longitude), latitude, longitude)
+}
+
+fn is_within_a_minute(at: Instant, expected: Str) -> Bool { (at - utc(expected)).abs() <= 60 }
+
+test "a night runs from the Sun's transit, which in early November is 16 minutes before noon" {
+  night = night_at("2027-11-03", 0.0)
+  expect is_within_a_minute(night.start, "2027-11-03T11:43:35Z")
+  expect night.end == night_at("2027-11-04", 0.0).start
+}
+
+test "a night begins on its date by the site's calendar, on both sides of the date line" {
+  (zone_name, longitude) = each(
+    ("Pacific/Auckland", 174.8),
+    ("Pacific/Honolulu", -157.9),
+    ("Pacific/Kiritimati", -157.4),
+    ("Pacific/Apia", -171.8),
+    ("America/Adak", 173.2),
+  )
+
+  clocks = tzdata.load(zone_name) else panic("that's a zone")
+  start = night_at("2027-03-01", longitude, zone_name).start
+  expect clocks.to_local(Moment.from_seconds(start)).date == date("2027-03-01")
+}
+
+test "London's sky is dark from about 17:57 to 06:00 at midwinter, and never at midsummer" {
+  dark = darkness_at("2026-12-21", 51.5074, -0.1278) else panic("it gets dark")
+  expect is_within_a_minute(dark.start, "2026-12-21T17:57:30Z")
+  expect is_within_a_minute(dark.end, "2026-12-22T06:00:00Z")
+  expect darkness_at("2027-06-21", 51.5074, -0.1278) is none
+}
+
+test "at the South Pole it's dark all day in June, and never in December" {
+  expect darkness_at("2027-06-21", -90.0, 0.0) == night_at("2027-06-21", 0.0)
+  expect darkness_at("2027-12-21", -90.0, 0.0) is none
+}
+
+fn check_darkness(night_date: time.Date, latitude: F64, longitude: F64) {
+  night = night_of(night_date, longitude, Zone.new_utc())
+  expect (night.end - night.start - day).abs() <= 31
+
+  dark = darkness_in(night, latitude, longitude)
+  var times = List<Instant>()
+  for at in night.start..night.end by 300 { times.push(at) }
+  if dark is some(span) {
+    times += [span.start - 1, span.start, span.end - 1, span.end]
+  }
+
+  for at in times.filter(at => night.start <= at < night.end) {
+    altitude = model.sun_altitude(latitude, longitude, at)
+    if dark is some(span) and span.start <= at < span.end {
+      expect altitude < -18.0 + tolerance
+    } else {
+      expect altitude > -18.0 - tolerance
+    }
+  }
+}
+
+test "it's dark just when the model's Sun is 18 degrees down" (
+  day_number: DrawnDay,
+  latitude: DrawnLatitude,
+  longitude: DrawnLongitude,
+) {
+  check_darkness(time.Date.from_day_number(day_number), hundredths(latitude), hundredths(longitude))
+}
+
+test "that holds through the weeks when darkness comes and goes near a pole" {
+  latitude = each(78.2, 84.6, 89.0, 89.9, 89.97, 90.0)
+  for night_date in date("2026-11-08").through(date("2026-11-20"))
+      + date("2027-01-22").through(date("2027-02-03")) {
+    check_darkness(night_date, latitude, 15.6)
+  }
+}
