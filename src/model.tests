@@ -10,6 +10,7 @@ pub const tolerance = 0.05
 pub type DrawnLatitude = Int where -9000 <= it <= 9000       // in hundredths of a degree
 pub type DrawnLongitude = Int where -18_000 <= it <= 18_000  // in hundredths of a degree
 pub type DrawnDay = Int where -25_567 <= it <= 84_370        // the years 1900 to 2200
+pub type DrawnHours = Int where 0 <= it < 2400               // in hundredths of an hour
 
 pub fn hundredths(n: Int) -> F64 { F64(n) / 100.0 }
 
@@ -35,4 +36,27 @@ pub fn sun_altitude(latitude: F64, longitude: F64, at: Int) -> F64 {
   anomaly = 357.528 + 0.9856003 * days(at)
   along = 280.460 + 0.9856474 * days(at) + 1.915 * sine(anomaly) + 0.020 * sine(2.0 * anomaly)
   altitude_of(cosine(along), sine(along), 0.0, latitude, longitude, at)
+}
+
+// Precession is taken as a steady slide along the ecliptic.
+pub fn star_altitude(
+  ra_hours: F64,
+  dec_degrees: F64,
+  latitude: F64,
+  longitude: F64,
+  at: Int,
+) -> F64 {
+  x = cosine(dec_degrees) * cosine(15.0 * ra_hours)
+  east = cosine(dec_degrees) * sine(15.0 * ra_hours)
+  y = east * cosine(23.4393) + sine(dec_degrees) * sine(23.4393)
+  z = sine(dec_degrees) * cosine(23.4393) - east * sine(23.4393)
+  slide = 50.29 / 3600.0 * days(at) / 365.25
+  altitude_of(
+    x * cosine(slide) - y * sine(slide),
+    x * sine(slide) + y * cosine(slide),
+    z,
+    latitude,
+    longitude,
+    at,
+  )
 }

@@ -1,0 +1,111 @@
+// The circle that an object follows across a site's sky, and when it rises, transits and sets.
+import json { Json }
+import math { pi }
+import ./catalog { CatalogObject }
+import ./night { Span }
+import ./site { Latitude, Longitude }
+import ./sky { Direction, Instant }
+
+// A latitude, a declination or an altitude, in millionths of a degree. It's a whole number so that
+// rounding can't put an object in two classes, or in none.
+pub type Angle = Int where -90_000_000 <= it <= 90_000_000
+
+const right_angle = 90_000_000
+
+// The air lifts an object into view while it's still 34 minutes of arc below the horizon.
+pub const horizon: Angle = -566_667
+
+// The seconds from one transit to the next.
+pub const sidereal_day = 86_164
+
+pub type HalfArc = Int where 0 <= it <= sidereal_day / 2
+
+pub fn angle_of(degrees: F64) -> Angle {
+  (degrees * 1e6).round().to_int(-right_angle, right_angle) else panic("it's within a right angle")
+}
+
+// `declination` is the one on that night, and `transit` is the one nearest to the night's middle.
+pub data Track { latitude: Angle, declination: Angle, transit: Instant }
+
+pub fn track_of(
+  object: CatalogObject,
+  latitude: Latitude,
+  longitude: Longitude,
+  night: Span,
+) -> Track {
+  midnight = (night.start + night.end) / 2
+  in_catalog = Direction {
+    right_ascension: object.ra_hours * 15.0,
+    declination: object.dec_degrees,
+  }
+
+  tonight = in_catalog.precessed_to(midnight)
+  Track {
+    latitude: angle_of(latitude),
+    declination: angle_of(tonight.declination),
+    transit: midnight - seconds_of(tonight.hour_angle(longitude, midnight) / 360.0),
+  }
+}
+
+// How long the sky takes to make this part of a turn.
+fn seconds_of(turns: F64) -> Int {
+  (turns * F64(sidereal_day)).round().to_int() else panic("an angle is finite")
+}
+
+fn Track.highest(self) -> Int { right_angle - (@latitude - @declination).abs() }
+fn Track.lowest(self) -> Int { (@latitude + @declination).abs() - right_angle }
+
+// The object is above `altitude` for this many seconds on each side of a transit.
+pub fn Track.half_arc_above(self, altitude: Angle) -> HalfArc {
+  if @highest() <= altitude { return 0 }
+  if @lowest() >= altitude { return sidereal_day / 2 }
+
+  // This is the usual arccosine in its half-angle form, which has no division to fail near a pole.
+  above = sine_difference(@highest(), altitude)
+  below = sine_difference(altitude, @lowest())
+  seconds_of(above.sqrt().atan2(below.sqrt()) / pi)
+}
+
+// The sine of `high` less that of `low`, as a product, so that rounding can't make it negative.
+fn sine_difference(high: Angle, low: Angle) -> F64 {
+  2.0 * sky.cos(F64(high + low) / 2e6) * sky.sin(F64(high - low) / 2e6)
+}
+
+// An object's class, with just the times that the class has.
+pub type Course =
+  | rises_and_sets(rise: Instant, transit: Instant, set: Instant)
+  | circumpolar(transit: Instant)
+  | never_rises
+
+pub Course is Json
+
+// The object is so near a celestial pole that the pole's height keeps it up all day.
+pub spec fn Track.is_circumpolar(self) -> Bool {
+  right_angle - @declination < @latitude - horizon
+    or right_angle + @declination < -@latitude - horizon
+}
+
+// The object passes so far south or north of the zenith that even its transit is out of sight.
+pub spec fn Track.is_never_up(self) -> Bool {
+  @declination <= @latitude - right_angle + horizon
+    or @declination >= @latitude + right_angle - horizon
+}
+
+pub spec fn Track.has_class_of(self, course: Course) -> Bool {
+  (course is :circumpolar(_)) == @is_circumpolar()
+    and (course is :never_rises) == @is_never_up()
+    and (course is :rises_and_sets(_, _, _)) == not (@is_circumpolar() or @is_never_up())
+}
+
+pub fn Track.course(self) -> Course {
+  claim @has_class_of(result)
+  claim if result is :rises_and_sets(rise, transit, set) {
+    rise <= transit <= set and set - rise <= sidereal_day
+  }
+
+  if @highest() <= horizon { return :never_rises }
+  if @lowest() > horizon { return :circumpolar(@transit) }
+
+  half_arc = @half_arc_above(horizon)
+  :rises_and_sets(@transit - half_arc, @transit, @transit + half_arc)
+}
