@@ -1,0 +1,49 @@
+// The stretches when an object is above a site's minimum altitude while the sky is dark.
+import ./night { Span }
+import ./site { Elevation, MinAltitude }
+import ./sky { Instant }
+import ./track { Angle, HalfArc, horizon, sidereal_day }
+
+// The true altitude at which an object is seen to clear the trees. The air lifts it a little, and
+// less at a high site, where the air is thin. It's never below the altitude of rising and setting.
+pub fn lowest_usable_altitude(min_altitude: MinAltitude, elevation: Elevation) -> Angle {
+  claim result >= horizon
+
+  // Bennett's formula (Meeus, chapter 16) is for sea level, and is a hair under 0 at the zenith.
+  sea_level_lift = 1.0 / (min_altitude + 7.31 / (min_altitude + 4.4)).to_radians().tan() / 60.0
+  air_pressure = (-elevation / 8435.0).exp()
+  max(track.angle_of(min_altitude - max(sea_level_lift, 0.0) * air_pressure), horizon)
+}
+
+pub spec fn covers(span: Span, at: Int) -> Bool { span.start <= at < span.end }
+
+// `at` is within `half_arc` of this transit, or of one that's whole sidereal days from it.
+pub spec fn is_up(transit: Int, half_arc: Int, at: Int) -> Bool {
+  (at - transit + half_arc).floor_mod(sidereal_day) < 2 * half_arc
+}
+
+// A long night can catch an object both as it sets and when it rises again.
+pub fn windows_in(dark: Span, transit: Instant, half_arc: HalfArc) -> List<Span> {
+  claim every window in result { dark.start <= window.start and window.end <= dark.end }
+  claim every i in 0..result.size {
+    every j in i + 1..result.size { result[i].end < result[j].start }
+  }
+
+  claim every at: Int {
+    (any window in result { covers(window, at) })
+      == (covers(dark, at) and is_up(transit, half_arc, at))
+  }
+
+  time_up = 2 * half_arc
+  if time_up == sidereal_day { return [dark] }
+
+  var windows = List<Span>()
+  var clears = dark.start - (dark.start - (transit - half_arc)).floor_mod(sidereal_day)
+  while clears < dark.end {
+    (start, end) = (max(clears, dark.start), min(clears + time_up, dark.end))
+    if start < end { windows.push(Span { start, end }) }
+    clears += sidereal_day
+  }
+
+  windows
+}
