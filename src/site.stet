@@ -19,3 +19,20 @@ pub data Site is Json {
   min_altitude: MinAltitude,
   time_zone: ZoneName = "UTC",
 }
+
+// A site's position and minimum altitude, which decide what can be seen from it.
+pub data Viewpoint is Json {
+  latitude: Latitude,
+  longitude: Longitude,
+  elevation: Elevation,
+  min_altitude: MinAltitude,
+}
+
+pub fn Site.viewpoint(self) -> Viewpoint {
+  Viewpoint {
+    latitude: @latitude,
+    longitude: @longitude,
+    elevation: @elevation,
+    min_altitude: @min_altitude,
+  }
+}

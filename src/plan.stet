@@ -1,0 +1,75 @@
+// A night's plan: its darkness, and what each object on a list does.
+import json { Json }
+import ./catalog { CatalogObject }
+import ./night { Span }
+import ./site { Viewpoint }
+import ./sky { Instant }
+import ./track { Angle, Course, Track, horizon }
+import ./windows { covers, is_up }
+
+pub data Sighting is Json { object: CatalogObject, course: Course, windows: List<Span> }
+
+// The claims also hold of a plan that's read back from JSON, since its reader tests them.
+pub type Plan {
+  pub readonly night: Span,
+  pub readonly darkness: Span?,
+  pub readonly sightings: List<Sighting>,
+}
+  claim if @darkness is some(dark) { @night.start <= dark.start and dark.end <= @night.end }
+  claim every sighting in @sightings { sighting.has_sound_windows(@darkness) }
+
+pub Plan is Json
+
+// The windows lie inside the darkness, in order and apart. An object that never rises has none.
+fn Sighting.has_sound_windows(self, darkness: Span?) -> Bool {
+  dark = darkness else return @windows.is_empty()
+  if @course is :never_rises { return @windows.is_empty() }
+
+  (@windows.all(window => dark.start <= window.start and window.end <= dark.end))
+    and every i in 0..@windows.size {
+      every j in i + 1..@windows.size { @windows[i].end < @windows[j].start }
+    }
+}
+
+pub fn plan_for(viewpoint: Viewpoint, night_span: Span, objects: [CatalogObject]) -> Plan {
+  claim result.night == night_span and result.sightings.size == objects.size
+  claim every i, object in objects {
+    identical(result.sightings[i].object, object)
+      and track.track_of(object, viewpoint.latitude, viewpoint.longitude, night_span)
+        .has_class_of(result.sightings[i].course)
+  }
+
+  darkness = night.darkness_in(night_span, viewpoint.latitude, viewpoint.longitude)
+  usable = windows.lowest_usable_altitude(viewpoint.min_altitude, viewpoint.elevation)
+  sightings = objects.map(object => {
+    path = track.track_of(object, viewpoint.latitude, viewpoint.longitude, night_span)
+    sighting_of(object, path, usable, darkness)
+  })
+
+  Plan { night: night_span, darkness, sightings }
+}
+
+fn sighting_of(object: CatalogObject, path: Track, usable: Angle, darkness: Span?) -> Sighting {
+  require usable >= horizon
+  claim identical(result.object, object) and path.has_class_of(result.course)
+  claim result.has_sound_windows(darkness)
+
+  var found = List<Span>()
+  if darkness is some(dark) {
+    found = windows.windows_in(dark, path.transit, path.half_arc_above(usable))
+  }
+
+  Sighting { object, course: path.course(), windows: found }
+}
+
+// There's no dusk if it never gets dark, or if it's already dark at noon.
+pub fn Plan.dusk(self) -> Instant? {
+  dark = try @darkness
+  if dark.start > @night.start { dark.start } else { none }
+}
+
+// There's no dawn if it never gets dark, or if it's still dark at the next noon.
+pub fn Plan.dawn(self) -> Instant? {
+  dark = try @darkness
+  if dark.end < @night.end { dark.end } else { none }
+}

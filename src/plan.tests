@@ -1,0 +1,100 @@
+import time
+import zone { Zone }
+import ./model { DrawnDay, DrawnHours, DrawnLatitude, DrawnLongitude, date, hundredths, tolerance }
+
+const m42 = CatalogObject { name: "M42", ra_hours: 5.5881, dec_degrees: -5.3911 }
+const m13 = CatalogObject { name: "M13", ra_hours: 16.6949, dec_degrees: 36.4613 }
+
+fn viewpoint_at(latitude: F64, longitude: F64, min_altitude: F64) -> Viewpoint {
+  Viewpoint { latitude, longitude, elevation: 0.0, min_altitude }
+}
+
+fn plan_on(night_date: time.Date, viewpoint: Viewpoint, objects: [CatalogObject]) -> Plan {
+  plan_for(viewpoint, night.night_of(night_date, viewpoint.longitude, Zone.new_utc()), objects)
+}
+
+test "on a midsummer night that never gets dark, objects have times but no windows" {
+  plan = plan_on(date("2027-06-21"), viewpoint_at(51.5, 0.0, 0.0), [m13])
+  expect plan.dusk() is none and plan.dawn() is none
+  expect plan.sightings[0].course is :rises_and_sets(_, _, _)
+  expect plan.sightings[0].windows.is_empty()
+}
+
+test "the polar night has no dusk or dawn, and what's up is in view for all of it" {
+  plan = plan_on(date("2027-06-21"), viewpoint_at(-90.0, 0.0, 5.0), [m42, m13])
+  expect plan.dusk() is none and plan.dawn() is none
+  expect plan.sightings[0].course is :circumpolar(_) and plan.sightings[0].windows == [plan.night]
+  expect plan.sightings[1].course is :never_rises and plan.sightings[1].windows.is_empty()
+}
+
+test "in December, London has M13 after dusk and again before dawn" {
+  plan = plan_on(date("2026-12-10"), viewpoint_at(51.5, 0.0, 10.0), [m13])
+  [evening, morning] = plan.sightings[0].windows else panic("there should be two windows")
+  expect plan.dusk() == evening.start and plan.dawn() == morning.end
+}
+
+test "a plan reads back from JSON, unless a window has strayed into twilight" {
+  plan = plan_on(date("2026-12-10"), viewpoint_at(51.5, 0.0, 10.0), [m13, m42])
+  text = json.encode(plan)
+  expect json.try_decode<Plan>(text) == plan
+
+  dusk = plan.dusk() else panic("it gets dark")
+  strayed = text.replace(`[{"start":` + "{dusk}", `[{"start":` + "{dusk - 1}")
+  expect json.try_decode<Plan>(strayed) is none
+}
+
+// Saemundsson's formula, which goes from true altitude to apparent, as the program's doesn't.
+fn seen_altitude(altitude: F64) -> F64 {
+  if altitude < -2.0 { return altitude }
+  altitude + 1.02 / (altitude + 10.3 / (altitude + 5.11)).to_radians().tan() / 60.0
+}
+
+fn check_windows(night_date: time.Date, viewpoint: Viewpoint, object: CatalogObject) {
+  Viewpoint { latitude, longitude, min_altitude, .. } = viewpoint
+  plan = plan_on(night_date, viewpoint, [object])
+  found = plan.sightings[0].windows
+
+  var times = found.flat_map(window => [window.start - 1, window.start, window.end - 1, window.end])
+  for at in plan.night.start..plan.night.end by 300 { times.push(at) }
+
+  for at in times.filter(at => plan.night.start <= at < plan.night.end) {
+    altitude = model.star_altitude(object.ra_hours, object.dec_degrees, latitude, longitude, at)
+    above_trees = seen_altitude(altitude) - min_altitude
+    past_twilight = -18.0 - model.sun_altitude(latitude, longitude, at)
+    if found.any(window => window.start <= at < window.end) {
+      expect above_trees > -tolerance and past_twilight > -tolerance
+    } else {
+      expect above_trees < tolerance or past_twilight < tolerance
+    }
+  }
+}
+
+type DrawnAltitude = Int where 0 <= it <= 90
+
+test "the windows are just when the model has a dark sky, with the object above the trees" (
+  day_number: DrawnDay,
+  north: DrawnLatitude,
+  east: DrawnLongitude,
+  trees: DrawnAltitude,
+  hours: DrawnHours,
+  degrees: DrawnLatitude,
+) {
+  check_windows(
+    time.Date.from_day_number(day_number),
+    viewpoint_at(hundredths(north), hundredths(east), F64(trees)),
+    CatalogObject { name: "x", ra_hours: hundredths(hours), dec_degrees: hundredths(degrees) },
+  )
+}
+
+test "that holds all over the sky, from the equator to the poles" {
+  (latitude, trees) = each((0.0, 0.0), (-33.9, 30.0), (51.5, 20.0), (69.6, 0.0), (89.9, 20.0))
+  for hours in 0..24 by 3 {
+    for degrees in [-90.0, -60.0, -20.0, 0.0, 20.0, 60.0, 89.3] {
+      check_windows(date("2027-01-07"), viewpoint_at(latitude, 151.2, trees), CatalogObject {
+        name: "x",
+        ra_hours: F64(hours),
+        dec_degrees: degrees,
+      })
+    }
+  }
+}
