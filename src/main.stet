@@ -13,6 +13,7 @@ import server/saved_state
 import ./access
 import ./accounts
 import ./lists
+import ./plans
 import ./sites
 import ./state { database }
 
@@ -24,6 +25,7 @@ fn add_routes(edit router: http.Router<Text>) {
   accounts.add_routes(edit router)
   sites.add_routes(edit router)
   lists.add_routes(edit router)
+  plans.add_routes(edit router)
   router.health("/healthz", () => true)
 }
 

@@ -4,7 +4,9 @@ import server/access_test { Customer }
 import server/request_search
 import server/scenarios { Reply, TestClient, anonymous, becomes_true, day, stored_rows, wait }
 import server/two_worlds
-import ./scenes { greenwich, log_in, showpieces, sign_up, with_server }
+import ./scenes {
+  add_list, add_site, greenwich, log_in, plan_query, showpieces, sign_up, with_server,
+}
 
 fn add_site_once(client: TestClient, i: Int) -> Reply {
   client.with_header("idempotency-key", "key-{i}").post("/sites", greenwich)
@@ -33,8 +35,9 @@ test "whatever fails, an acknowledged site is kept and a retry doesn't save it t
 // send that route one here.
 fn set_up_customer(name: Str) -> Customer {
   (owner, spare) = (sign_up(name), log_in(name))
-  _ = owner.post("/sites", greenwich.replace("Greenwich", "{name}'s garden"))
-  _ = owner.post("/lists", showpieces.replace("Showpieces", "{name}'s favorites"))
+  site = add_site(owner, greenwich.replace("Greenwich", "{name}'s garden"))
+  list = add_list(owner, showpieces.replace("Showpieces", "{name}'s favorites"))
+  _ = owner.get("/plan.json?{plan_query(site, list)}")
   Customer { people: [owner], leavers: [(spare, spare.new_request("POST", "/logout", ""))] }
 }
 
@@ -48,15 +51,20 @@ test "no sequence of requests breaks a rule" (seed: request_search.Seed) with sc
   request_search.run(with_server, seed, set_up_customer)
 }
 
+// The next test tries every word of its scene in each of a plan's three inputs, so these have few.
+fn add_site_and_list(member: TestClient) -> Reply {
+  _ = add_site(member, `{"name":"ann","latitude":0,"longitude":0,"elevation":0,"min_altitude":0}`)
+  member.post("/lists", `{"name":"ann","objects":[]}`)
+}
+
 // This runs in two worlds, and Ann adds them in only one. Then Bo and a guest try every route,
 // and the test fails if they're sent anything different.
 test "nobody else can tell that Ann has a site or a list" with scenarios {
+  set_time_limit(5m)
   two_worlds.run(with_server, worlds => {
-    (ann, bo) = (set_up_customer("ann").people[0], set_up_customer("bo").people[0])
-    _ = worlds.secretly(owner: ann, outsiders: [bo, anonymous()], () => {
-      _ = ann.post("/sites", greenwich)
-      ann.post("/lists", showpieces)
-    })
+    (ann, bo) = (sign_up("ann"), sign_up("bo"))
+    _ = add_site_and_list(bo)
+    _ = worlds.secretly(owner: ann, outsiders: [bo, anonymous()], () => add_site_and_list(ann))
   })
 }
 

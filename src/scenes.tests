@@ -30,3 +30,7 @@ pub const showpieces = `{"name":"Showpieces","objects":[`
 pub fn add_list(member: TestClient, list: Str = showpieces) -> Text {
   member.post("/lists", list).text_at("id")
 }
+
+pub fn plan_query(site: Str, list: Str, night: Str = "2027-01-07") -> Text {
+  "site={site}&list={list}&night={night}"
+}

@@ -1,6 +1,7 @@
 // A place that a member observes from.
 import json { Json }
 import tzdata
+import zone { Zone }
 import ./name { Name }
 
 pub type Latitude = F64 where -90.0 <= it <= 90.0      // in degrees north
@@ -35,4 +36,8 @@ pub fn Site.viewpoint(self) -> Viewpoint {
     elevation: @elevation,
     min_altitude: @min_altitude,
   }
+}
+
+pub fn Site.clocks(self) -> Zone {
+  tzdata.load(@time_zone) else panic("a ZoneName is a known zone")
 }

@@ -109,3 +109,34 @@ pub fn Track.course(self) -> Course {
   half_arc = @half_arc_above(horizon)
   :rises_and_sets(@transit - half_arc, @transit, @transit + half_arc)
 }
+
+pub table Class  | label: Str {
+  rises_and_sets | "Rises and sets"
+  circumpolar    | "Circumpolar"
+  never_rises    | "Never rises"
+}
+
+pub Class is Json
+
+pub fn Course.class(self) -> Class {
+  match self {
+    :rises_and_sets(_, _, _) => :rises_and_sets
+    :circumpolar(_) => :circumpolar
+    :never_rises => :never_rises
+  }
+}
+
+pub fn Course.rise(self) -> Instant? {
+  if self is :rises_and_sets(at, _, _) { at } else { none }
+}
+
+pub fn Course.set(self) -> Instant? {
+  if self is :rises_and_sets(_, _, at) { at } else { none }
+}
+
+pub fn Course.transit(self) -> Instant? {
+  match self {
+    :rises_and_sets(_, at, _) | :circumpolar(at) => at
+    :never_rises => none
+  }
+}

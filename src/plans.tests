@@ -1,0 +1,57 @@
+import json
+import server/scenarios
+import ./scenes { add_list, add_site, plan_query, sign_up, with_server }
+
+with scenarios
+
+test "a plan has dusk, dawn, and for each object just the times that its class has" {
+  with_server(() => {
+    ann = sign_up("ann")
+    reply = ann.get("/plan.json?{plan_query(add_site(ann), add_list(ann))}")
+    expect reply.text_at("site") == "Greenwich" and reply.text_at("list") == "Showpieces"
+    expect reply.text_at("night") == "2027-01-07"
+    (dusk, dawn) = ("2027-01-07T18:10:59Z", "2027-01-08T06:01:31Z")
+    expect reply.text_at("dusk") == dusk and reply.text_at("dawn") == dawn
+    darkness = json.object().put("start", dusk).put("end", dawn).finish()
+    expect reply.json_at("darkness") == darkness
+
+    expect reply.json_at("objects.0")
+      == `{"name":"M42","class":"rises_and_sets",`
+        + `"rise":"2027-01-07T16:51:59Z","transit":"2027-01-07T22:27:35Z","set":"2027-01-08T04:03:11Z",`
+        + `"windows":[{"start":"2027-01-07T19:15:56Z","end":"2027-01-08T01:39:14Z"}]}`
+    expect reply.json_at("objects.1")
+      == `{"name":"M81","class":"circumpolar",`
+        + `"rise":null,"transit":"2027-01-08T02:48:00Z","set":null,"windows":[`
+        + darkness
+        + "]}"
+    expect reply.json_at("objects.2")
+      == `{"name":"47 Tucanae","class":"never_rises",`
+        + `"rise":null,"transit":null,"set":null,"windows":[]}`
+  })
+}
+
+test "a night with no darkness has no dusk, dawn or windows" {
+  with_server(() => {
+    ann = sign_up("ann")
+    reply = ann.get("/plan.json?{plan_query(add_site(ann), add_list(ann), "2027-06-21")}")
+    expect reply.body.contains(`"dusk":null,"dawn":null,"darkness":null`)
+    expect reply.body.count(`"windows":[]`) == 3
+  })
+}
+
+test "a plan needs a real date in range, and the member's own site and list" {
+  with_server(() => {
+    (ann, bo) = (sign_up("ann"), sign_up("bo"))
+    (site, list) = (add_site(ann), add_list(ann))
+    for date in ["1900-01-01", "2200-12-31"] {
+      expect ann.get("/plan.json?{plan_query(site, list, date)}").status() == 200
+    }
+
+    for date in ["2027-02-29", "1899-12-31", "2201-01-01", "tonight", ""] {
+      expect ann.get("/plan.json?{plan_query(site, list, date)}").status() == 400
+    }
+
+    expect bo.get("/plan.json?{plan_query(site, add_list(bo))}").status() == 404
+    expect bo.get("/plan.json?{plan_query(add_site(bo), list)}").status() == 404
+  })
+}
