@@ -8,7 +8,7 @@ import server/http
 import server/private_rows { Private, Reader }
 import server/saved_state { Tx }
 import ./catalog { ObjectList }
-import ./site { Site }
+import ./site { SavedSite, Site }
 import ./state { State }
 
 // Who is asking. The field is private, so that handlers can't test a role or read a row themselves.
@@ -32,7 +32,7 @@ pub fn writer_for(tx: Tx) -> Viewer {
 pub fn Viewer.key(self, id: Str) -> (Text, Text) { (@reader.owner, id) }
 
 // Returns none if the viewer may not see this row.
-fn Viewer.open<T: Copy>(self, stored: Private<T>) -> T? {
+pub fn Viewer.open<T: Copy>(self, stored: Private<T>) -> T? {
   claim (result is not none) == (stored.owner == @reader.owner)
 
   stored.read(@reader)
@@ -41,11 +41,11 @@ fn Viewer.open<T: Copy>(self, stored: Private<T>) -> T? {
 // The viewer's sites with their ids.
 pub fn Viewer.sites(self, state: State) -> List<(Text, Site)> {
   rows = state.sites.all().under(@reader.owner).to_list()
-  rows.filter_map((((_, id), stored)) => (id, try @open(stored)))
+  rows.filter_map((((_, id), stored)) => (id, (try @open(stored)).site))
 }
 
 // Someone else's site gets 404, as if it didn't exist.
-pub fn Viewer.site(self, state: State, id: Str) -> Site {
+pub fn Viewer.site(self, state: State, id: Str) -> SavedSite {
   error.found(@open(error.found(state.sites.get(@key(id)))))
 }
 

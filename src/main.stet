@@ -5,6 +5,7 @@ import cores
 import settings
 import system
 import server/auth
+import server/cached
 import server/config
 import server/http
 import server/members
@@ -13,6 +14,7 @@ import server/saved_state
 import ./access
 import ./accounts
 import ./lists
+import ./planner { Planner }
 import ./plans
 import ./sites
 import ./state { database }
@@ -46,7 +48,7 @@ fn main() {
 
   // Check the settings first, since opening the data may upgrade it, and that can't be undone.
   http_config.validate(host)
-  with saved_state.Store = database.open() {
+  with saved_state.Store = database.open(), settings.Given = settings.give(cached.new(Planner {})) {
     // Up to four cores serve requests. They share what's provided above, and each has its own
     // copy of anything that's created inside this call.
     cores.each(config.core_count(port), _ => {

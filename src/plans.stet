@@ -1,11 +1,14 @@
 // The routes that give a night's plan for one of a member's sites and one of their lists.
+import settings
+import server/cached
 import server/http { Request, SignedIn }
+import server/rate
 import server/verbs { Verbs }
 import ./access
 import ./agenda { Agenda }
 import ./night { NightDate }
-import ./plan
 import ./plan_json { PlanResponse }
+import ./planner { Planner }
 import ./state { database }
 
 pub fn add_routes(edit router: http.Router<Text>) { router.read("GET /plan.json", show_json) }
@@ -16,17 +19,18 @@ fn show_json(caller: SignedIn<Text>, request: Request, wanted: Wanted) -> PlanRe
   plan_json.response_for(agenda_for(caller, request, wanted))
 }
 
+// Each new plan takes room in the cache, so this keeps one member from crowding out the others'.
+const plan_requests = rate.Rate { name: "plans", n: 600, per: 1m, burst: 600 }
+
 fn agenda_for(caller: SignedIn<Text>, request: Request, wanted: Wanted) -> Agenda {
-  (site, list) = database.read(request, state => {
+  rate.enforce(plan_requests, caller.id)
+  (saved, list) = database.read(request, state => {
     viewer = access.viewer_for(caller)
     (viewer.site(state, wanted.site), viewer.list(state, wanted.list))
   })
 
-  night_span = night.night_of(wanted.night, site.longitude, site.clocks())
-  Agenda {
-    site,
-    list_name: list.name,
-    date: wanted.night,
-    plan: plan.plan_for(site.viewpoint(), night_span, list.objects),
-  }
+  night_span = night.night_of(wanted.night, saved.site.longitude, saved.site.clocks())
+  question = planner.question_for(wanted.site, saved, night_span, list.objects)
+  plan = settings.Given<cached.Cache<Planner>>.get().ask(question)
+  Agenda { site: saved.site, list_name: list.name, date: wanted.night, plan }
 }

@@ -55,3 +55,13 @@ test "a plan needs a real date in range, and the member's own site and list" {
     expect bo.get("/plan.json?{plan_query(add_site(bo), list)}").status() == 404
   })
 }
+
+test "a member who asks for plans too fast is slowed down, and others aren't" {
+  with_server(() => {
+    (ann, bo) = (sign_up("ann"), sign_up("bo"))
+    path = "/plan.json?{plan_query(add_site(ann), add_list(ann))}"
+    statuses = List.filled_by(700, _ => ann.get(path).status())
+    expect statuses[..600].all(status => status == 200) and statuses.has(429)
+    expect bo.get("/plan.json?{plan_query(add_site(bo), add_list(bo))}").status() == 200
+  })
+}

@@ -41,3 +41,11 @@ pub fn Site.viewpoint(self) -> Viewpoint {
 pub fn Site.clocks(self) -> Zone {
   tzdata.load(@time_zone) else panic("a ZoneName is a known zone")
 }
+
+// Plans are cached under the site's revision, so raising it discards them.
+pub data SavedSite { site: Site, revision: Int = 0 }
+
+pub fn SavedSite.edited(self, take site: Site) -> SavedSite {
+  is_moved = site.viewpoint() != @site.viewpoint()
+  SavedSite { site, revision: if is_moved { @revision + 1 } else { @revision } }
+}

@@ -5,7 +5,7 @@ import server/http { Created, Request, Response, SignedIn }
 import server/private_rows { Private }
 import server/verbs { Verbs }
 import ./access
-import ./site { Site }
+import ./site { SavedSite, Site }
 import ./state { database }
 
 pub fn add_routes(edit router: http.Router<Text>) {
@@ -36,22 +36,24 @@ fn list(caller: SignedIn<Text>, request: Request) -> SitesResponse {
 fn create(caller: SignedIn<Text>, request: Request, new: Site) -> Response {
   database.write(request, caller, (state, tx) => {
     id = tx.new_id()
-    state.sites.insert(access.writer_for(tx).key(id), Private(tx.user_id, new))
+    state.sites.insert(access.writer_for(tx).key(id), Private(tx.user_id, SavedSite { site: new }))
     Created(response_for(id, new)).respond()
   })
 }
 
 fn show(caller: SignedIn<Text>, request: Request, id: Str) -> SiteResponse {
-  database.read(request, state => response_for(id, access.viewer_for(caller).site(state, id)))
+  database.read(request, state => response_for(id, access.viewer_for(caller).site(state, id).site))
 }
 
 fn change(caller: SignedIn<Text>, request: Request, id: Str, patch: http.Patch<Site>) -> Response {
   database.write(request, caller, (state, tx) => {
     viewer = access.writer_for(tx)
 
+    saved = viewer.site(state, id)
+
     // allow(mass-assignment): a Site has only what its owner chooses.
-    edited = patch.applied_to(viewer.site(state, id))
-    state.sites.put(viewer.key(id), Private(tx.user_id, edited))
+    edited = patch.applied_to(saved.site)
+    state.sites.put(viewer.key(id), Private(tx.user_id, saved.edited(edited)))
     http.json_of(200, response_for(id, edited))
   })
 }

@@ -3,15 +3,16 @@
 import server/private_rows { Private }
 import server/saved_state { Tx }
 import server/store
+import ./access
 import ./catalog { ObjectList }
-import ./site { Site }
+import ./site { SavedSite }
 
 const max_sites = 1_000
 const max_lists = 100
 
 // A row's key is its owner and its id. Only access.stet can look inside a `Private` row.
 pub type State {
-  pub sites: store.Table<(Text, Text), Private<Site>> = store.Table(),
+  pub sites: store.Table<(Text, Text), Private<SavedSite>> = store.Table(),
   pub lists: store.Table<(Text, Text), Private<ObjectList>> = store.Table(),
 }
 
@@ -41,6 +42,16 @@ pub State is saved_state.Stored {
       and lists.all_new_values(before.lists, row => row.owner, id => id == tx.user_id)
     tx.guard_rule("a member can change only their own lists", only_own_lists)
 
+    writer = access.writer_for(tx)
+    discards_plans = sites.all_changes(before.sites, (_, old_row, new_row) => {
+      earlier = writer.open(old_row else return true) else return true
+      later = writer.open(new_row else return true) else return true
+      discards_old_plans(earlier, later)
+    })
+
+    kept_discards_plans = tx.keeps_rule("moving a site discards its cached plans", discards_plans)
+    proved require kept_discards_plans
+
     tx.guard_rule(
       "a member has at most 1,000 sites",
       sites.count_under(tx.user_id) <= max_sites,
@@ -53,4 +64,14 @@ pub State is saved_state.Stored {
       message: "You have too many lists.",
     )
   }
+}
+
+// A revision never comes round again, and it's kept only if the site has the same view of the sky.
+fn discards_old_plans(earlier: SavedSite, later: SavedSite) -> Bool {
+  later.revision > earlier.revision
+    or (later.revision == earlier.revision
+      and later.site.latitude == earlier.site.latitude
+      and later.site.longitude == earlier.site.longitude
+      and later.site.elevation == earlier.site.elevation
+      and later.site.min_altitude == earlier.site.min_altitude)
 }

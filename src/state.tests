@@ -1,5 +1,6 @@
 // These tests break each rule in `State.rules` on purpose. The routes never do, so nothing else
 // would notice if a rule were weakened or removed.
+import ./site { Site }
 
 // Returns whether the rules let `user_id` make this edit, starting from a State in which Ann has
 // one site and one list.
@@ -13,8 +14,16 @@ fn is_allowed(user_id: Str, make_edit: fn(edit State)) -> Bool {
   tx.broken_rule is none
 }
 
-fn garden() -> Site {
-  Site { name: "Garden", latitude: 51.5, longitude: 0.0, elevation: 40.0, min_altitude: 20.0 }
+fn garden() -> SavedSite {
+  site = Site {
+    name: "Garden",
+    latitude: 51.5,
+    longitude: 0.0,
+    elevation: 40.0,
+    min_altitude: 20.0,
+  }
+
+  SavedSite { site, revision: 5 }
 }
 
 fn add_site(edit state: State, owner: Str, number: Int) {
@@ -64,4 +73,24 @@ test "a removed member's rows are deleted, and nobody else's are" {
   state.remove_member(edit tx, "ann")
   expect state.sites.size() == 1 and state.sites.has(("bo", "0"))
   expect state.lists.size() == 1 and state.lists.has(("bo", "0"))
+}
+
+fn may_save(site: Site, revision: Int) -> Bool {
+  row = Private("ann", SavedSite { site, revision })
+  is_allowed("ann", state => state.sites.put(("ann", "0"), row))
+}
+
+test "moving a site discards its cached plans" {
+  site = garden().site
+  expect may_save(Site { ..site, name: "Lawn" }, 5)
+  expect not may_save(site, 4)
+
+  for moved in [
+    Site { ..site, latitude: 1.0 },
+    Site { ..site, longitude: 1.0 },
+    Site { ..site, elevation: 1.0 },
+    Site { ..site, min_altitude: 1.0 },
+  ] {
+    expect may_save(moved, 6) and not may_save(moved, 5)
+  }
 }
