@@ -1,19 +1,29 @@
 // The routes that give a night's plan for one of a member's sites and one of their lists.
 import settings
 import server/cached
-import server/http { Request, SignedIn }
+import server/http { Request, Response, SignedIn }
+import server/page
 import server/rate
 import server/verbs { Verbs }
 import ./access
 import ./agenda { Agenda }
 import ./night { NightDate }
+import ./pages
+import ./printout
 import ./plan_json { PlanResponse }
 import ./planner { Planner }
 import ./state { database }
 
-pub fn add_routes(edit router: http.Router<Text>) { router.read("GET /plan.json", show_json) }
+pub fn add_routes(edit router: http.Router<Text>) {
+  router.read("GET /plan", show_page)
+  router.read("GET /plan.json", show_json)
+}
 
 data Wanted is http.Query { site: Text, list: Text, night: NightDate }
+
+fn show_page(caller: SignedIn<Text>, request: Request, wanted: Wanted) -> Response {
+  page.html(200, pages.plan(printout.printout_of(agenda_for(caller, request, wanted))))
+}
 
 fn show_json(caller: SignedIn<Text>, request: Request, wanted: Wanted) -> PlanResponse {
   plan_json.response_for(agenda_for(caller, request, wanted))

@@ -1,6 +1,6 @@
 import json
 import server/scenarios
-import ./scenes { add_list, add_site, plan_query, sign_up, with_server }
+import ./scenes { add_list, add_site, greenwich, plan_query, showpieces, sign_up, with_server }
 
 with scenarios
 
@@ -63,5 +63,19 @@ test "a member who asks for plans too fast is slowed down, and others aren't" {
     statuses = List.filled_by(700, _ => ann.get(path).status())
     expect statuses[..600].all(status => status == 200) and statuses.has(429)
     expect bo.get("/plan.json?{plan_query(add_site(bo), add_list(bo))}").status() == 200
+  })
+}
+
+test "a plan opens as a web page, in which names can't be markup" {
+  with_server(() => {
+    ann = sign_up("ann")
+    site = add_site(ann, greenwich.replace("Greenwich", "</title><script>"))
+    list = add_list(ann, showpieces.replace("M42", "<b>M42</b>"))
+    reply = ann.get("/plan?{plan_query(site, list)}")
+    expect reply.header("content-type") == "text/html; charset=utf-8"
+    expect reply.body.contains("<dt>Astronomical dusk</dt><dd>Thu 18:11</dd>")
+    expect reply.body.contains("<td>Circumpolar</td><td>—</td><td>Fri 02:48</td><td>—</td>")
+    expect reply.body.contains("<td>&lt;b&gt;M42&lt;/b&gt;</td>")
+    expect not reply.body.contains("<script>")
   })
 }

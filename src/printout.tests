@@ -1,0 +1,63 @@
+import ./catalog { CatalogObject }
+import ./model { date, utc }
+import ./night
+import ./site { Site }
+
+const greenwich = Site {
+  name: "Greenwich",
+  latitude: 51.4769,
+  longitude: -0.0005,
+  elevation: 46.0,
+  min_altitude: 20.0,
+  time_zone: "Europe/London",
+}
+
+fn printout_at(site: Site, night_text: Str, objects: [CatalogObject]) -> Printout {
+  span = night.night_of(date(night_text), site.longitude, site.clocks())
+  computed = plan.plan_for(site.viewpoint(), span, objects)
+  printout_of(Agenda { site, list_name: "Showpieces", date: date(night_text), plan: computed })
+}
+
+test "a printout gives the night's facts, and leaves out the times that an object doesn't have" {
+  printout = printout_at(greenwich, "2027-01-07", [
+    CatalogObject { name: "M42", ra_hours: 5.5881, dec_degrees: -5.3911 },
+    CatalogObject { name: "M81", ra_hours: 9.9259, dec_degrees: 69.0653 },
+    CatalogObject { name: "47 Tucanae", ra_hours: 0.4016, dec_degrees: -72.0813 },
+  ])
+
+  expect printout.title == "Greenwich, night of Thursday 7 January 2027"
+  expect printout.facts.map(((label, text)) => "{label}: {text}") == [
+    "List: Showpieces",
+    "Position: 51.4769° N, 0.0005° W",
+    "Elevation: 46 m",
+    "Minimum altitude: 20°",
+    "Time zone: Europe/London (GMT unless marked)",
+    "Astronomical dusk: Thu 18:11",
+    "Astronomical dawn: Fri 06:02",
+  ]
+
+  expect printout.rows.map(row => row.join("|")) == [
+    "M42|05h 35m 17s|05° 23′ S|Rises and sets|Thu 16:52|Thu 22:28|Fri 04:03|Thu 19:16 to Fri 01:39",
+    "M81|09h 55m 33s|69° 04′ N|Circumpolar|—|Fri 02:48|—|Thu 18:11 to Fri 06:02",
+    "47 Tucanae|00h 24m 06s|72° 05′ S|Never rises|—|—|—|None",
+  ]
+}
+
+test "a printout says why a night has no dusk or dawn" {
+  summer = printout_at(greenwich, "2027-06-21", [])
+  expect summer.facts.count(fact => fact.1 == "None: the sky doesn't get dark") == 2
+
+  polar = printout_at(Site { ..greenwich, latitude: -90.0 }, "2027-06-21", [])
+  expect polar.facts.has(("Astronomical dusk", "None: already dark at noon"))
+  expect polar.facts.has(("Astronomical dawn", "None: still dark at noon"))
+}
+
+test "when the clocks go back, the repeated hour's times can be told apart" {
+  clock = WallClock.new(greenwich.clocks(), utc("2027-10-30T12:00:00Z"))
+  expect clock.show(utc("2027-10-31T00:30:00Z")) == "Sun 01:30"
+  expect clock.show(utc("2027-10-31T01:30:00Z")) == "Sun 01:30 GMT"
+}
+
+expect hours_text(23.99999) == "00h 00m 00s"
+expect declination_text(-0.5) == "00° 30′ S"
+expect declination_text(44.9999) == "45° 00′ N"
