@@ -37,7 +37,10 @@ fn set_up_customer(name: Str) -> Customer {
   (owner, spare) = (sign_up(name), log_in(name))
   site = add_site(owner, greenwich.replace("Greenwich", "{name}'s garden"))
   list = add_list(owner, showpieces.replace("Showpieces", "{name}'s favorites"))
-  for path in ["/plan", "/plan.json"] { _ = owner.get("{path}?{plan_query(site, list)}") }
+  for path in ["/plan", "/plan.csv", "/plan.json"] {
+    _ = owner.get("{path}?{plan_query(site, list)}")
+  }
+
   Customer { people: [owner], leavers: [(spare, spare.new_request("POST", "/logout", ""))] }
 }
 

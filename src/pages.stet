@@ -18,10 +18,11 @@ fn document(title: Str, body: Html) -> Html {
     """
 }
 
-pub fn plan(shown: Printout) -> Html {
+pub fn plan(shown: Printout, sheet_link: Href) -> Html {
   facts = shown.facts.map(((label, text)) => fact(label, text))
   headings = printout.headings.map(heading)
   document(shown.title, """
+    <nav><a href="{sheet_link}">Download as a sheet</a></nav>
     <dl>{facts}</dl>
     <table>
     <thead><tr>{headings}</tr></thead>

@@ -4,6 +4,7 @@ import server/cached
 import server/http { Request, Response, SignedIn }
 import server/page
 import server/rate
+import server/sheets
 import server/verbs { Verbs }
 import ./access
 import ./agenda { Agenda }
@@ -12,17 +13,26 @@ import ./pages
 import ./printout
 import ./plan_json { PlanResponse }
 import ./planner { Planner }
+import ./sheet
 import ./state { database }
 
 pub fn add_routes(edit router: http.Router<Text>) {
   router.read("GET /plan", show_page)
+  router.read("GET /plan.csv", download_sheet)
   router.read("GET /plan.json", show_json)
 }
 
 data Wanted is http.Query { site: Text, list: Text, night: NightDate }
 
 fn show_page(caller: SignedIn<Text>, request: Request, wanted: Wanted) -> Response {
-  page.html(200, pages.plan(printout.printout_of(agenda_for(caller, request, wanted))))
+  shown = printout.printout_of(agenda_for(caller, request, wanted))
+  sheet_link: Href = "/plan.csv?site={wanted.site}&list={wanted.list}&night={wanted.night}"
+  page.html(200, pages.plan(shown, sheet_link))
+}
+
+fn download_sheet(caller: SignedIn<Text>, request: Request, wanted: Wanted) -> Response {
+  shown = printout.printout_of(agenda_for(caller, request, wanted))
+  sheets.download("plan-{wanted.night}.csv", sheet.sheet_of(shown))
 }
 
 fn show_json(caller: SignedIn<Text>, request: Request, wanted: Wanted) -> PlanResponse {
