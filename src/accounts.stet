@@ -3,6 +3,7 @@ import server/account
 import server/http { Anyone, NoLimit, Request, Response, SignedIn }
 import server/members
 import server/verbs { Verbs }
+import ./browser
 import ./state { database, State }
 
 pub fn add_routes(edit router: http.Router<Text>) {
@@ -24,11 +25,15 @@ fn join(_: Anyone<NoLimit>, request: Request) -> Response {
 }
 
 fn log_in(_: Anyone<NoLimit>, request: Request) -> Response {
-  members.log_in_by_name(request, database)
+  if not browser.wants_page(request) { return members.log_in_by_name(request, database) }
+
+  login = members.Login(account.text_in(request, "name"), account.password_in(request))
+  members.log_in(request, login, database, (_, _) => http.redirect("/"))
 }
 
 fn log_out(caller: SignedIn<Text>, request: Request) -> Response {
-  members.log_out(request, caller, database)
+  response = if browser.wants_page(request) { http.redirect("/") } else { http.empty(204) }
+  members.log_out(request, caller, database, response)
 }
 
 // Ten minutes after logging in, a member has to send their password to do this.

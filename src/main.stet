@@ -13,6 +13,7 @@ import server/private_rows
 import server/saved_state
 import ./access
 import ./accounts
+import ./browser
 import ./lists
 import ./planner { Planner }
 import ./plans
@@ -28,6 +29,7 @@ fn add_routes(edit router: http.Router<Text>) {
   sites.add_routes(edit router)
   lists.add_routes(edit router)
   plans.add_routes(edit router)
+  browser.add_routes(edit router)
   router.health("/healthz", () => true)
 }
 
@@ -46,9 +48,13 @@ fn main() {
     logged_params: ["id"],  // The log shows each write's :id, so it mustn't be a secret.
   }
 
+  // Members open plans in a browser, so a session is kept in a cookie.
+  store_options = saved_state.Options { members: members.Options { token_transport: :cookie } }
+
   // Check the settings first, since opening the data may upgrade it, and that can't be undone.
   http_config.validate(host)
-  with saved_state.Store = database.open(), settings.Given = settings.give(cached.new(Planner {})) {
+  with saved_state.Store = database.open(store_options),
+      settings.Given = settings.give(cached.new(Planner {})) {
     // Up to four cores serve requests. They share what's provided above, and each has its own
     // copy of anything that's created inside this call.
     cores.each(config.core_count(port), _ => {
@@ -57,7 +63,7 @@ fn main() {
         port,
         http_config,
         sign_in,
-        http.coded_errors,
+        browser.error_response,
         add_routes,
         store: database.upkeep(),
       )

@@ -7,7 +7,6 @@ import settings
 import web
 
 data Login is Json { name: Text, password: Text }
-data Joined is Json { token: Text }
 data Saved is Json { id: Text }
 
 const greenwich =
@@ -26,8 +25,9 @@ fn main() {
   url = settings.url("URL") else panic("URL isn't set")
   var api = web.Client { site: web.site(url) }, server = start()
   login = Login { name: "ann", password: "a long password" }
-  token = api.post_json<Joined>("/join", json.encode(login)).token
-  api.auth = web.bearer_from_secret(copy token, url)
+  joined = api.post("/join", :json(json.encode(login)))
+  cookie = joined.header("set-cookie") else panic("joining sets a cookie")
+  api.auth = web.header_from_secret("cookie", copy cookie.cut(';').0, url)
   _ = api.post_json<Saved>("/sites", greenwich)
 
   if exec.stop(server, :term, 10s) is not :exited(0) { panic("the server didn't stop cleanly") }
