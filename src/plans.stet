@@ -25,14 +25,15 @@ pub fn add_routes(edit router: http.Router<Text>) {
 data Wanted is http.Query { site: Text, list: Text, night: NightDate }
 
 fn show_page(caller: SignedIn<Text>, request: Request, wanted: Wanted) -> Response {
-  shown = printout.printout_of(agenda_for(caller, request, wanted))
+  agenda = agenda_for(caller, request, wanted)
   sheet_link: Href = "/plan.csv?site={wanted.site}&list={wanted.list}&night={wanted.night}"
-  page.html(200, pages.plan(shown, sheet_link))
+  page.html(200, request.compute(() => pages.plan(printout.printout_of(agenda), sheet_link)))
 }
 
 fn download_sheet(caller: SignedIn<Text>, request: Request, wanted: Wanted) -> Response {
-  shown = printout.printout_of(agenda_for(caller, request, wanted))
-  sheets.download("plan-{wanted.night}.csv", sheet.sheet_of(shown))
+  agenda = agenda_for(caller, request, wanted)
+  filled = request.compute(() => sheet.sheet_of(printout.printout_of(agenda)))
+  sheets.download("plan-{wanted.night}.csv", filled)
 }
 
 fn show_json(caller: SignedIn<Text>, request: Request, wanted: Wanted) -> PlanResponse {

@@ -12,6 +12,23 @@ data Saved is Json { id: Text }
 const greenwich =
   `{"name":"Greenwich","latitude":51.4769,"longitude":0,"elevation":46,"min_altitude":20}`
 
+const most_objects = 10_000
+
+// The objects spiral from pole to pole, and each has the longest name, written all in escapes.
+fn longest_list() -> Text {
+  name = `"` + `\u00e9`.repeat(100) + `"`
+  objects = List.filled_by(most_objects, i => {
+    json.object()
+      .put("name", "NAME")
+      .put("ra_hours", F64(i % 240) / 10.0)
+      .put("dec_degrees", F64(i) * 0.018 - 90.0)
+      .finish()
+      .replace(`"NAME"`, name)
+  })
+
+  `{"name":"Everything","objects":[` + objects.join(",") + "]}"
+}
+
 // Starts the server, and waits until it says that it's ready.
 fn start() -> exec.Child {
   program = settings.program("PROGRAM") else panic("PROGRAM isn't set")
@@ -28,7 +45,24 @@ fn main() {
   joined = api.post("/join", :json(json.encode(login)))
   cookie = joined.header("set-cookie") else panic("joining sets a cookie")
   api.auth = web.header_from_secret("cookie", copy cookie.cut(';').0, url)
-  _ = api.post_json<Saved>("/sites", greenwich)
+
+  site = api.post_json<Saved>("/sites", greenwich).id
+  list = api.post_json<Saved>("/lists", longest_list()).id
+  plan = api.get("/plan.json?site={site}&list={list}&night=2027-01-07").text()
+  if plan.count(`"class"`) != most_objects { panic("the plan is missing objects") }
+
+  page = api.get("/plan?site={site}&list={list}&night=2027-01-07").text()
+  if page.count("<tr><td>") != most_objects { panic("the page is missing objects") }
+
+  sheet = api.get("/plan.csv?site={site}&list={list}&night=2027-01-07").text()
+  if sheet.count("é".repeat(100)) != most_objects { panic("the sheet is missing objects") }
+
+  // The site and the list are really on the disk, and a fresh plan is the same as the cached one.
+  cached = api.get("/plan.json?site={site}&list={list}&night=2027-01-07").text()
+  _ = exec.stop(server, :kill, 0s)
+  server = start()
+  fresh = api.get("/plan.json?site={site}&list={list}&night=2027-01-07").text()
+  if cached != plan or fresh != plan { panic("the plan has changed") }
 
   if exec.stop(server, :term, 10s) is not :exited(0) { panic("the server didn't stop cleanly") }
 }
