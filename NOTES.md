@@ -20,3 +20,21 @@
 5. Once I've edited a site's position or minimum altitude, I never get a plan that was cached for
    that site before the edit.
 6. Nobody else can see or change my sites, lists and plans, and they go when I leave.
+
+## Other rules
+- A night runs from the Sun's transit on its date to the next one. The site's longitude sets the
+  date, unless its time zone is across the date line from that. Years are 1900 to 2200.
+- It's dark while the Sun's center is more than 18° down. A night has one dark stretch, around the
+  Sun's lowest point. Near a pole it may begin or end at noon, and then there's no dusk or dawn.
+- An object rises and sets at 34′ below a level horizon, which allows for the air's refraction. So
+  from 50° north, it's circumpolar above about 39.43° and not 40°.
+- The rise, transit and set are those of the pass whose transit is nearest the middle of the night,
+  even if they're in daylight. A window may belong to the pass before or after it.
+- A circumpolar object has a transit, at its highest. One that never rises has no times at all.
+- A minimum altitude is 0° to 90°, as the eye sees it, and is the same all round. The Moon is ignored.
+- The page and the sheet round to the nearest minute. The sheet is CSV.
+- A cached plan lasts for at most a day, and not past a restart. One that's discarded, or whose site
+  or member is deleted, is never served again, but stays in memory until it's evicted.
+- A member may have 1,000 sites and 100 lists of 10,000 objects. A name is one line of up to 200
+  bytes, and an elevation is from -500 m to 9,000 m.
+- A member may ask for 600 plans at once, and then 600 a minute, before getting 429.
