@@ -38,6 +38,10 @@ fn seconds_to_turn(degrees: F64) -> Int {
   (degrees * seconds_per_degree).round().to_int() else panic("an angle is finite")
 }
 
+spec fn is_sun_down(latitude: Latitude, longitude: Longitude, at: Instant) -> Bool {
+  sky.sun(at).altitude(latitude, longitude, at) < -18.0
+}
+
 // The dark stretch around the Sun's lowest point, or none if twilight lasts all night. Near a pole
 // it may reach either end of the night.
 //
@@ -46,8 +50,30 @@ fn seconds_to_turn(degrees: F64) -> Int {
 pub fn darkness_in(night: Span, latitude: Latitude, longitude: Longitude) -> Span? {
   claim if result is some(dark) { night.start <= dark.start and dark.end <= night.end }
 
+  // The Sun is down in its first and last seconds. That it stays down in between is only tested.
+  claim if result is some(dark) {
+    is_sun_down(latitude, longitude, dark.start) and is_sun_down(latitude, longitude, dark.end - 1)
+  }
+
+  // It can't be stretched by a second at either end.
+  claim if result is some(dark) {
+    (dark.start == night.start or not is_sun_down(latitude, longitude, dark.start - 1))
+      and (dark.end == night.end or not is_sun_down(latitude, longitude, dark.end))
+  }
+
+  // A night only has no darkness if the Sun isn't down at any of its minutes.
+  claim if result is none {
+    every at in night.start..night.end by 60 { not is_sun_down(latitude, longitude, at) }
+  }
+
   var lowest = night.start, lowest_altitude = F64.infinity()
   for at in night.start..night.end by 60 {
+    invariant not lowest_altitude.is_nan()
+    invariant if lowest_altitude < twilight_limit { is_sun_down(latitude, longitude, lowest) }
+    invariant if lowest_altitude >= twilight_limit {
+      every earlier in night.start..at by 60 { not is_sun_down(latitude, longitude, earlier) }
+    }
+
     altitude = sun_altitude(latitude, longitude, at)
     if altitude < lowest_altitude {
       lowest = at
@@ -60,10 +86,16 @@ pub fn darkness_in(night: Span, latitude: Latitude, longitude: Longitude) -> Spa
   var first = lowest, last = lowest
   for step in [60, 1] {
     while first - step >= night.start and is_dark(latitude, longitude, first - step) {
+      invariant is_sun_down(latitude, longitude, first)
+
       first -= step
     }
 
-    while last + step < night.end and is_dark(latitude, longitude, last + step) { last += step }
+    while last + step < night.end and is_dark(latitude, longitude, last + step) {
+      invariant is_sun_down(latitude, longitude, last)
+
+      last += step
+    }
   }
 
   Span { start: first, end: last + 1 }
@@ -74,5 +106,7 @@ fn sun_altitude(latitude: Latitude, longitude: Longitude, at: Instant) -> F64 {
 }
 
 fn is_dark(latitude: Latitude, longitude: Longitude, at: Instant) -> Bool {
+  claim result == is_sun_down(latitude, longitude, at)
+
   sun_altitude(latitude, longitude, at) < twilight_limit
 }

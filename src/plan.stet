@@ -31,12 +31,30 @@ fn Sighting.has_sound_windows(self, darkness: Span?) -> Bool {
     }
 }
 
+// The windows cover each second when it's dark and the object is above the trees, and no other.
+spec fn Sighting.has_exact_windows(self, darkness: Span?, transit: Int, half_arc: Int) -> Bool {
+  every at: Int {
+    (any window in @windows { covers(window, at) })
+      == (darkness is some(dark) and covers(dark, at) and is_up(transit, half_arc, at))
+  }
+}
+
 pub fn plan_for(viewpoint: Viewpoint, night_span: Span, objects: [CatalogObject]) -> Plan {
   claim result.night == night_span and result.sightings.size == objects.size
+  claim result.darkness == night.darkness_in(night_span, viewpoint.latitude, viewpoint.longitude)
+
+  spec trees = windows.lowest_usable_altitude(viewpoint.min_altitude, viewpoint.elevation)
   claim every i, object in objects {
-    identical(result.sightings[i].object, object)
-      and track.track_of(object, viewpoint.latitude, viewpoint.longitude, night_span)
-        .has_class_of(result.sightings[i].course)
+    its_track = track.track_of(object, viewpoint.latitude, viewpoint.longitude, night_span)
+    sighting = result.sightings[i]
+    identical(sighting.object, object)
+      and its_track.has_class_of(sighting.course)
+      and sighting.course == its_track.course()
+      and sighting.has_exact_windows(
+        result.darkness,
+        its_track.transit,
+        its_track.half_arc_above(trees),
+      )
   }
 
   darkness = night.darkness_in(night_span, viewpoint.latitude, viewpoint.longitude)
@@ -52,7 +70,9 @@ pub fn plan_for(viewpoint: Viewpoint, night_span: Span, objects: [CatalogObject]
 fn sighting_of(object: CatalogObject, path: Track, usable: Angle, darkness: Span?) -> Sighting {
   require usable >= horizon
   claim identical(result.object, object) and path.has_class_of(result.course)
+  claim result.course == path.course()
   claim result.has_sound_windows(darkness)
+  claim result.has_exact_windows(darkness, path.transit, path.half_arc_above(usable))
 
   var found = List<Span>()
   if darkness is some(dark) {

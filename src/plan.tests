@@ -67,6 +67,13 @@ fn check_windows(night_date: time.Date, viewpoint: Viewpoint, object: CatalogObj
       expect above_trees < tolerance or past_twilight < tolerance
     }
   }
+
+  // No window disagrees with the times beside it, even by a second, on this pass or its neighbors.
+  if plan.sightings[0].course is :rises_and_sets(rise, _, set) {
+    expect found.all(window => [-track.sidereal_day, 0, track.sidereal_day].any(turn => {
+      rise + turn <= window.start and window.end <= set + turn
+    }))
+  }
 }
 
 type DrawnAltitude = Int where 0 <= it <= 90

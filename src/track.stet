@@ -57,6 +57,13 @@ fn Track.lowest(self) -> Int { (@latitude + @declination).abs() - right_angle }
 
 // The object is above `altitude` for this many seconds on each side of a transit.
 pub fn Track.half_arc_above(self, altitude: Angle) -> HalfArc {
+  // An object that never gets that high is never above it, and one that's never lower always is.
+  claim if (@latitude - @declination).abs() >= right_angle - altitude {
+    result == 0
+  } else if (@latitude + @declination).abs() >= right_angle + altitude {
+    2 * result == sidereal_day
+  }
+
   if @highest() <= altitude { return 0 }
   if @lowest() >= altitude { return sidereal_day / 2 }
 
@@ -99,8 +106,9 @@ pub spec fn Track.has_class_of(self, course: Course) -> Bool {
 
 pub fn Track.course(self) -> Course {
   claim @has_class_of(result)
+  claim if result is :circumpolar(transit) { transit == @transit }
   claim if result is :rises_and_sets(rise, transit, set) {
-    rise <= transit <= set and set - rise <= sidereal_day
+    rise <= transit <= set and set - rise <= sidereal_day and transit == @transit
   }
 
   if @highest() <= horizon { return :never_rises }
