@@ -84,12 +84,18 @@ fn sighting_of(object: CatalogObject, path: Track, usable: Angle, darkness: Span
 
 // There's no dusk if it never gets dark, or if it's already dark at noon.
 pub fn Plan.dusk(self) -> Instant? {
+  claim result
+    == if @darkness is some(dark) and dark.start != @night.start { some(dark.start) } else { none }
+
   dark = try @darkness
   if dark.start > @night.start { dark.start } else { none }
 }
 
 // There's no dawn if it never gets dark, or if it's still dark at the next noon.
 pub fn Plan.dawn(self) -> Instant? {
+  claim result
+    == if @darkness is some(dark) and dark.end != @night.end { some(dark.end) } else { none }
+
   dark = try @darkness
   if dark.end < @night.end { dark.end } else { none }
 }

@@ -32,7 +32,73 @@ pub data PlanResponse {
 
 pub PlanResponse is Json { writes_null = true }
 
+// A Timestamp only reaches the years 0 to 9999, which is far beyond any night that can be asked
+// for.
+spec fn fits_timestamp(at: Int) -> Bool { -62_167_219_200 <= at <= 253_402_300_799 }
+
+spec fn is_time(sent: Timestamp, at: Int) -> Bool {
+  if fits_timestamp(at) { sent.to_parts() == (at, 0) }
+}
+
+spec fn is_time_if_any(sent: Timestamp?, wanted: Instant?) -> Bool {
+  if wanted is some(at) { sent is some(time) and is_time(time, at) } else { sent is none }
+}
+
+spec fn SpanResponse.shows(self, span: Span) -> Bool {
+  is_time(@start, span.start) and is_time(@end, span.end)
+}
+
+// It has the object's class, just the times of that class, and each window in its place.
+spec fn ObjectResponse.shows(self, sighting: Sighting) -> Bool {
+  has_course = match sighting.course {
+    :rises_and_sets(rise, transit, set) => @class is :rises_and_sets
+      and is_time_if_any(@rise, rise)
+      and is_time_if_any(@transit, transit)
+      and is_time_if_any(@set, set)
+    :circumpolar(transit) => @class is :circumpolar
+      and @rise is none
+      and is_time_if_any(@transit, transit)
+      and @set is none
+    :never_rises => @class is :never_rises and @rise is none and @transit is none and @set is none
+  }
+
+  @name == sighting.object.name
+    and has_course
+    and @windows.size == sighting.windows.size
+    and every i, window in sighting.windows { @windows[i].shows(window) }
+}
+
+spec fn second_of(sent: Timestamp) -> Int { sent.to_parts().0 }
+
+// The rules on windows, as a reader would check them with nothing but the reply.
+spec fn ObjectResponse.has_sound_windows(self, darkness: SpanResponse?) -> Bool {
+  every i, window in @windows {
+    darkness is some(dark)
+      and second_of(dark.start)
+        <= second_of(window.start)
+        < second_of(window.end)
+        <= second_of(dark.end)
+      and every j in i + 1..@windows.size { second_of(window.end) < second_of(@windows[j].start) }
+  }
+}
+
 pub fn response_for(agenda: Agenda) -> PlanResponse {
+  spec plan = agenda.plan
+  claim result.site == agenda.site.name and result.list == agenda.list_name
+  claim result.night == agenda.date
+  claim is_time_if_any(result.dusk, plan.dusk()) and is_time_if_any(result.dawn, plan.dawn())
+  claim if plan.darkness is some(dark) {
+    result.darkness is some(sent) and sent.shows(dark)
+  } else {
+    result.darkness is none
+  }
+
+  claim result.objects.size == plan.sightings.size
+    and every i, sighting in plan.sightings { result.objects[i].shows(sighting) }
+  claim if fits_timestamp(plan.night.start) and fits_timestamp(plan.night.end) {
+    every object in result.objects { object.has_sound_windows(result.darkness) }
+  }
+
   PlanResponse {
     site: agenda.site.name,
     list: agenda.list_name,
@@ -45,6 +111,7 @@ pub fn response_for(agenda: Agenda) -> PlanResponse {
 }
 
 fn object_response(sighting: Sighting) -> ObjectResponse {
+  claim result.shows(sighting)
   claim result.class == sighting.course.class()
   claim (result.rise is not none) == (result.class is :rises_and_sets)
   claim (result.set is not none) == (result.class is :rises_and_sets)

@@ -1,6 +1,9 @@
 import json
 import server/scenarios
-import ./scenes { add_list, add_site, greenwich, plan_query, showpieces, sign_up, with_server }
+import ./scenes {
+  add_list, add_site, greenwich, hercules, low_trees, north_pole, plan_query, showpieces, sign_up,
+  with_server,
+}
 
 with scenarios
 
@@ -36,6 +39,34 @@ test "a night with no darkness has no dusk, dawn or windows" {
     reply = ann.get("/plan.json?{plan_query(add_site(ann), add_list(ann), "2027-06-21")}")
     expect reply.body.contains(`"dusk":null,"dawn":null,"darkness":null`)
     expect reply.body.count(`"windows":[]`) == 3
+  })
+}
+
+test "an object's two windows are sent in order" {
+  with_server(() => {
+    ann = sign_up("ann")
+    query = plan_query(add_site(ann, low_trees), add_list(ann, hercules), "2026-12-10")
+    reply = ann.get("/plan.json?{query}")
+    expect reply.int_at("objects.0.windows.size") == 2
+    expect reply.text_at("objects.0.windows.0.start") == reply.text_at("dusk")
+    expect reply.text_at("objects.0.windows.1.end") == reply.text_at("dawn")
+  })
+}
+
+test "the polar night begins with a dusk and ends with a dawn, and has neither in between" {
+  with_server(() => {
+    ann = sign_up("ann")
+    (site, list) = (add_site(ann, north_pole), add_list(ann))
+    for (date, has_dusk, has_dawn) in [
+      ("2026-11-12", true, false),
+      ("2026-12-21", false, false),
+      ("2027-01-28", false, true),
+    ] {
+      reply = ann.get("/plan.json?{plan_query(site, list, date)}")
+      expect reply.json_at("dusk")
+        == if has_dusk { reply.json_at("darkness.start") } else { "null" }
+      expect reply.json_at("dawn") == if has_dawn { reply.json_at("darkness.end") } else { "null" }
+    }
   })
 }
 

@@ -15,6 +15,9 @@ pub fn log_in(name: Str) -> TestClient {
 
 pub const greenwich = `{"name":"Greenwich","latitude":51.4769,"longitude":-0.0005,"elevation":46,"min_altitude":20,"time_zone":"Europe/London"}`
 
+pub const low_trees = greenwich.replace(`"min_altitude":20`, `"min_altitude":10`)
+pub const north_pole = greenwich.replace("51.4769", "90")
+
 // Returns the new site's id.
 pub fn add_site(member: TestClient, site: Str = greenwich) -> Text {
   member.post("/sites", site).text_at("id")
@@ -25,6 +28,10 @@ pub const showpieces = `{"name":"Showpieces","objects":[`
   + `{"name":"M42","ra_hours":5.5881,"dec_degrees":-5.3911},`
   + `{"name":"M81","ra_hours":9.9259,"dec_degrees":69.0653},`
   + `{"name":"47 Tucanae","ra_hours":0.4016,"dec_degrees":-72.0813}]}`
+
+// On 10 December, M13 sinks behind Greenwich's low trees, and is back before dawn.
+pub const hercules =
+  `{"name":"Hercules","objects":[{"name":"M13","ra_hours":16.6949,"dec_degrees":36.4613}]}`
 
 // Returns the new list's id.
 pub fn add_list(member: TestClient, list: Str = showpieces) -> Text {
