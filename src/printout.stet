@@ -79,11 +79,25 @@ fn WallClock.new(take clocks: Zone, night_start: Instant) -> WallClock {
   WallClock { usual_offset: clocks.offset_at(Moment.from_seconds(night_start)), clocks }
 }
 
-// The weekday and the nearest minute. Once the clocks have changed, it names the new time.
-fn WallClock.show(self, at: Instant) -> Text {
-  minute = Moment.from_seconds((at + 30).floor_div(60) * 60)
-  is_usual = @clocks.offset_at(minute) == @usual_offset
-  @clocks.format(if is_usual { "%a %H:%M" } else { "%a %H:%M %Z" }, minute)
+// Until 1972, some clocks weren't a whole number of minutes from UTC. One offset serves for the
+// whole night, so that rounding keeps its times in order.
+fn WallClock.nearest_minute(self, at: Instant) -> Instant {
+  claim at - 30 < result <= at + 30 and (result + @usual_offset.seconds).floor_mod(60) == 0
+
+  at + 30 - (at + 30 + @usual_offset.seconds).floor_mod(60)
 }
+
+// The weekday and the time. Once the clocks have changed it names the new time, and if they changed
+// by part of a minute, it gives the seconds.
+fn WallClock.reading(self, minute: Instant) -> Text {
+  moment = Moment.from_seconds(minute)
+  offset = @clocks.offset_at(moment)
+  if offset == @usual_offset { return offset.format("%a %H:%M", moment) }
+
+  is_on_minute = (offset.seconds - @usual_offset.seconds) % 60 == 0
+  offset.format(if is_on_minute { "%a %H:%M %Z" } else { "%a %H:%M:%S %Z" }, moment)
+}
+
+fn WallClock.show(self, at: Instant) -> Text { @reading(@nearest_minute(at)) }
 
 fn WallClock.show_if_any(self, at: Instant?) -> Text { @show(at else return "—") }
