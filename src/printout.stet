@@ -1,6 +1,7 @@
 // A plan in words and local times, as the page and the sheet both show it.
 import zone { Zone }
 import ./agenda { Agenda }
+import ./night { Span }
 import ./plan { Plan, Sighting }
 import ./sky { Instant }
 
@@ -14,7 +15,25 @@ pub const headings: List<Text> = [
   "Object", "RA (J2000)", "Dec (J2000)", "Class", "Rise", "Transit", "Set", "Viewing windows",
 ]
 
+spec fn tells_of(text: Str, twilight: Instant?, clock: WallClock) -> Bool {
+  if twilight is some(at) { text == clock.show(at) } else { text.starts_with("None") }
+}
+
 pub fn printout_of(agenda: Agenda) -> Printout {
+  spec site_clock = WallClock.new(agenda.site.clocks(), agenda.plan.night.start)
+  claim result.rows.size == agenda.plan.sightings.size
+    and every i, sighting in agenda.plan.sightings {
+      result.rows[i] == row_of(sighting, site_clock)
+    }
+
+  claim any fact in result.facts {
+    fact.0 == "Astronomical dusk" and tells_of(fact.1, agenda.plan.dusk(), site_clock)
+  }
+
+  claim any fact in result.facts {
+    fact.0 == "Astronomical dawn" and tells_of(fact.1, agenda.plan.dawn(), site_clock)
+  }
+
   Agenda { site, plan, .. } = agenda
   clock = WallClock.new(site.clocks(), plan.night.start)
   position = "{site.latitude.abs().to_fixed(4)}° {north_or_south(site.latitude)}, "
@@ -41,8 +60,32 @@ fn twilight_text(plan: Plan, at: Instant?, clock: WallClock, if_dark: Str) -> Te
 }
 
 fn row_of(sighting: Sighting, clock: WallClock) -> List<Text> {
+  claim result.size == headings.size and result[0] == sighting.object.name
+
+  // Only an object that rises and sets has those times.
+  claim match sighting.course {
+    :rises_and_sets(rise, transit, set) => result[3] == "Rises and sets"
+      and result[4] == clock.show(rise)
+      and result[5] == clock.show(transit)
+      and result[6] == clock.show(set)
+    :circumpolar(transit) => result[3] == "Circumpolar"
+      and result[4] == "—"
+      and result[5] == clock.show(transit)
+      and result[6] == "—"
+    :never_rises =>
+      result[3] == "Never rises" and result[4] == "—" and result[5] == "—" and result[6] == "—"
+  }
+
+  // Every window is listed, in order.
+  claim result[7]
+    == if sighting.windows.is_empty() {
+      "None"
+    } else {
+      sighting.windows.map(window => clock.show_span(window)).join(" and ")
+    }
+
   Sighting { object, course, windows } = sighting
-  stretches = windows.map(window => "{clock.show(window.start)} to {clock.show(window.end)}")
+  stretches = windows.map(window => clock.show_span(window))
   [
     object.name,
     hours_text(object.ra_hours),
@@ -79,10 +122,15 @@ fn WallClock.new(take clocks: Zone, night_start: Instant) -> WallClock {
   WallClock { usual_offset: clocks.offset_at(Moment.from_seconds(night_start)), clocks }
 }
 
+spec fn rounded(at: Int, offset: zone.Offset) -> Int {
+  (at + offset.seconds + 30).floor_div(60) * 60 - offset.seconds
+}
+
 // Until 1972, some clocks weren't a whole number of minutes from UTC. One offset serves for the
 // whole night, so that rounding keeps its times in order.
 fn WallClock.nearest_minute(self, at: Instant) -> Instant {
   claim at - 30 < result <= at + 30 and (result + @usual_offset.seconds).floor_mod(60) == 0
+  claim result == rounded(at, @usual_offset)
 
   at + 30 - (at + 30 + @usual_offset.seconds).floor_mod(60)
 }
@@ -98,6 +146,31 @@ fn WallClock.reading(self, minute: Instant) -> Text {
   offset.format(if is_on_minute { "%a %H:%M %Z" } else { "%a %H:%M:%S %Z" }, moment)
 }
 
-fn WallClock.show(self, at: Instant) -> Text { @reading(@nearest_minute(at)) }
+fn WallClock.show(self, at: Instant) -> Text {
+  claim result == @reading(@nearest_minute(at))
+
+  @reading(@nearest_minute(at))
+}
+
+fn WallClock.show_span(self, span: Span) -> Text {
+  claim result == "{@show(span.start)} to {@show(span.end)}"
+
+  "{@show(span.start)} to {@show(span.end)}"
+}
 
 fn WallClock.show_if_any(self, at: Instant?) -> Text { @show(at else return "—") }
+
+// Once they're rounded, an object's windows are still between dusk and dawn and in order, and don't
+// overlap. But one may end in the minute that it starts, or in the minute that the next one starts.
+pub proof fn rounded_windows_are_sound(plan: Plan, offset: zone.Offset) {
+  claim every sighting in plan.sightings {
+    every i, window in sighting.windows {
+      (start, end) = (rounded(window.start, offset), rounded(window.end, offset))
+      plan.darkness is some(dark)
+        and rounded(dark.start, offset) <= start <= end <= rounded(dark.end, offset)
+        and every j in i + 1..sighting.windows.size {
+          end <= rounded(sighting.windows[j].start, offset)
+        }
+    }
+  }
+}

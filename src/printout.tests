@@ -43,6 +43,24 @@ test "a printout gives the night's facts, and leaves out the times that an objec
   ]
 }
 
+test "a printout lists both of an object's windows, in order" {
+  m13 = CatalogObject { name: "M13", ra_hours: 16.6949, dec_degrees: 36.4613 }
+  printout = printout_at(Site { ..greenwich, min_altitude: 10.0 }, "2026-12-10", [m13])
+  expect printout.rows[0].last() == "Thu 17:54 to Thu 19:47 and Fri 03:01 to Fri 05:52"
+}
+
+test "a window or a gap of a few seconds is still shown" {
+  dusk = utc("2027-01-07T18:11:00Z")
+  sighting = Sighting {
+    object: CatalogObject { name: "x", ra_hours: 0.0, dec_degrees: 60.0 },
+    course: :circumpolar(dusk + 43_000),
+    windows: [Span { start: dusk, end: dusk + 10 }, Span { start: dusk + 20, end: dusk + 600 }],
+  }
+
+  expect row_of(sighting, WallClock.new(greenwich.clocks(), dusk)).last()
+    == "Thu 18:11 to Thu 18:11 and Thu 18:11 to Thu 18:21"
+}
+
 test "a printout says why a night has no dusk or dawn" {
   summer = printout_at(greenwich, "2027-06-21", [])
   expect summer.facts.count(fact => fact.1 == "None: the sky doesn't get dark") == 2
