@@ -1,5 +1,9 @@
 import json
-import server/scenarios
+import time
+import tzdata
+import server/scenarios { TestClient }
+import ./model { DrawnDay, DrawnLatitude, hundredths }
+import ./replies { SentPlan }
 import ./scenes {
   add_list, add_site, greenwich, hercules, low_trees, north_pole, plan_query, showpieces, sign_up,
   with_server,
@@ -137,5 +141,88 @@ test "a plan's page links to its sheet, in which names can't be formulas" {
       "'=1+1,09h 55m 33s,69° 04′ N,Circumpolar,—,Fri 02:48,—,Thu 18:11 to Fri 06:02",
       "47 Tucanae,00h 24m 06s,72° 05′ S,Never rises,—,—,—,None",
     ]
+  })
+}
+
+table Place  | time_zone: Str       | longitude: F64 {
+  london     | "Europe/London"      | -0.1
+  dublin     | "Europe/Dublin"      | -6.3
+  kathmandu  | "Asia/Kathmandu"     | 85.3
+  auckland   | "Pacific/Auckland"   | 174.8
+  honolulu   | "Pacific/Honolulu"   | -157.9
+  samoa      | "Pacific/Apia"       | -171.8
+  kiritimati | "Pacific/Kiritimati" | -157.4
+  attu       | "America/Adak"       | 173.2
+}
+
+// Objects from all over the sky.
+fn whole_sky() -> Text {
+  var objects = List<Text>()
+  for hours in 0..24 by 4 {
+    for degrees in [-80, -45, -10, 20, 45, 80] {
+      object = json.object().put("name", "At {hours}h {degrees}")
+      objects.push(object.put("ra_hours", hours).put("dec_degrees", degrees).finish())
+    }
+  }
+
+  `{"name":"Whole sky","objects":[` + objects.join(",") + "]}"
+}
+
+fn plan_in_every_form(
+  member: TestClient,
+  place: Place,
+  latitude: F64,
+  trees: Int,
+  night: Str,
+) -> SentPlan {
+  site = json.object()
+    .put("name", place.name)
+    .put("time_zone", place.time_zone)
+    .put("latitude", latitude)
+    .put("longitude", place.longitude)
+    .put("elevation", 0)
+    .put("min_altitude", trees)
+    .finish()
+  query = plan_query(add_site(member, site), add_list(member, whole_sky()), night)
+  replies.read_every_form(member, query, tzdata.load(place.time_zone) else panic("that's a zone"))
+}
+
+type DrawnTrees = Int where 0 <= it <= 90
+
+test "the page, the sheet and the JSON agree, and keep the rules" (
+  place: Place,
+  north: DrawnLatitude,
+  trees: DrawnTrees,
+  day_number: DrawnDay,
+) {
+  with_server(() => {
+    night = "{time.Date.from_day_number(day_number)}"
+    _ = plan_in_every_form(sign_up("ann"), place, hundredths(north), trees, night)
+  })
+}
+
+test "that holds of objects with two windows, when the clocks change, and in the polar night" {
+  with_server(() => {
+    ann = sign_up("ann")
+    for (place, latitude, night) in [
+      (Place.london, 51.5, "2026-12-10"),
+      (Place.london, 51.5, "2027-10-30"),
+      (Place.dublin, 53.3, "1916-09-30"),
+      (Place.auckland, -89.0, "2027-06-21"),
+    ] {
+      sent = plan_in_every_form(ann, place, latitude, 10, night)
+      expect sent.objects.any(object => object.windows.size == 2)
+    }
+  })
+}
+
+test "in every form, dusk falls on the night's date by the site's calendar" {
+  with_server(() => {
+    ann = sign_up("ann")
+    for place in Place.all {
+      dusk = plan_in_every_form(ann, place, 10.0, 10, "2027-03-01").dusk else panic("it gets dark")
+      clocks = tzdata.load(place.time_zone) else panic("that's a zone")
+      expect clocks.to_local(dusk.moment()).date == model.date("2027-03-01")
+    }
   })
 }

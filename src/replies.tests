@@ -1,0 +1,118 @@
+// Reads a plan back from each form that it's sent in, as a member would, and checks what's
+// there. It calls nothing of the program's.
+import csv
+import json { Json }
+import time { Timestamp }
+import zone { Zone }
+import server/scenarios { TestClient }
+
+pub data SentSpan is Json { start: Timestamp, end: Timestamp }
+
+pub data SentObject is Json {
+  name: Text,
+  class: Text,
+  rise: Timestamp?,
+  transit: Timestamp?,
+  set: Timestamp?,
+  windows: List<SentSpan>,
+}
+
+pub data SentPlan is Json {
+  dusk: Timestamp?,
+  dawn: Timestamp?,
+  darkness: SentSpan?,
+  objects: List<SentObject>,
+}
+
+pub fn read_json(member: TestClient, query: Str) -> SentPlan {
+  json.decode<SentPlan>(member.get("/plan.json?{query}").body)
+}
+
+// What's printed of the night's times. A row has an object's name, class, times and windows.
+data Printed { dusk: Text, dawn: Text, rows: List<List<Text>> }
+
+fn without_coordinates(cells: [Text]) -> List<Text> { cells[..1] + cells[3..] }
+
+// Each piece of `html` that's between these tags.
+fn between(html: Str, open: Str, close: Str) -> List<Text> {
+  html.split_text(open).list()[1..].map(rest => copy rest.cut_text(close).0)
+}
+
+fn read_page(member: TestClient, query: Str) -> Printed {
+  html = member.get("/plan?{query}").body
+  rows = between(between(html, "<tbody>", "</tbody>")[0], "<tr>", "</tr>")
+  Printed {
+    dusk: between(html, "Astronomical dusk</dt><dd>", "</dd>")[0].replace("&#39;", "'"),
+    dawn: between(html, "Astronomical dawn</dt><dd>", "</dd>")[0].replace("&#39;", "'"),
+    rows: rows.map(row => without_coordinates(between(row, "<td>", "</td>"))),
+  }
+}
+
+fn read_sheet(member: TestClient, query: Str) -> Printed {
+  rows = csv.rows(member.get("/plan.csv?{query}").body, ',')
+  Printed {
+    dusk: rows[row_number(rows, "Astronomical dusk")][1],
+    dawn: rows[row_number(rows, "Astronomical dawn")][1],
+    rows: rows[row_number(rows, "Object") + 1..].map(row => without_coordinates(row)),
+  }
+}
+
+fn row_number(rows: [List<Text>], label: Str) -> Int {
+  rows.find_where(row => row[0] == label) else panic("the sheet has that row")
+}
+
+// Checks the JSON against the rules, and the page and the sheet against the JSON, which it returns.
+pub fn read_every_form(member: TestClient, query: Str, clocks: Zone) -> SentPlan {
+  (sent, printed) = (read_json(member, query), read_page(member, query))
+  expect read_sheet(member, query) == printed
+  expect is_printed(printed.dusk, sent.dusk, clocks, printed.dusk.starts_with("None: "))
+  expect is_printed(printed.dawn, sent.dawn, clocks, printed.dawn.starts_with("None: "))
+  expect printed.rows.size == sent.objects.size
+  for i, object in sent.objects {
+    check_rules(object, sent.darkness)
+    check_row(printed.rows[i], object, clocks)
+  }
+
+  sent
+}
+
+fn check_rules(object: SentObject, darkness: SentSpan?) {
+  expect (object.rise is not none) == (object.class == "rises_and_sets")
+  expect (object.set is not none) == (object.class == "rises_and_sets")
+  for i, window in object.windows {
+    expect darkness is some(dark) and dark.start <= window.start < window.end <= dark.end
+    expect i == 0 or object.windows[i - 1].end < window.start
+  }
+}
+
+fn check_row(row: [Text], object: SentObject, clocks: Zone) {
+  [name, class, rise, transit, set, windows] = row else panic("a row has six other cells")
+  expect name == object.name and class.lower_ascii().replace(" ", "_") == object.class
+  expect is_printed(rise, object.rise, clocks, rise == "—")
+  expect is_printed(transit, object.transit, clocks, transit == "—")
+  expect is_printed(set, object.set, clocks, set == "—")
+
+  stretches = windows.split_text(" and ").filter(stretch => stretch != "None")
+  expect stretches.size == object.windows.size
+  for i, window in object.windows {
+    [start, end] = stretches[i].split_text(" to ").list() else panic("a window has two ends")
+    expect is_read_near(start, window.start, clocks) and is_read_near(end, window.end, clocks)
+  }
+}
+
+fn is_printed(text: Str, sent: Timestamp?, clocks: Zone, says_none: Bool) -> Bool {
+  is_read_near(text, sent else return says_none, clocks)
+}
+
+// Whether the clocks come to this reading within half a minute of `sent`.
+fn is_read_near(text: Str, sent: Timestamp, clocks: Zone) -> Bool {
+  for seconds in -29..=30 {
+    at = sent.moment() + 1s * seconds
+    pattern = if clocks.to_local(at).time.second == 0 { "%a %H:%M" } else { "%a %H:%M:%S" }
+    if text == clocks.format(pattern, at) or text == clocks.format("{pattern} %Z", at) {
+      return true
+    }
+  }
+
+  false
+}
