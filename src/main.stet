@@ -24,6 +24,9 @@ import ./state { database }
 // them. That takes this claim and those in src/access.stet.
 claim never uses private_rows.read_as except [access.viewer_for, access.writer_for]
 
+// Nothing else uses a cache, so nothing else could keep a plan after its site is edited.
+claim never uses cached.Store except [plans.agenda_for]
+
 fn add_routes(edit router: http.Router<Text>) {
   accounts.add_routes(edit router)
   sites.add_routes(edit router)
