@@ -46,6 +46,12 @@ pub fn Viewer.sites(self, state: State) -> List<(Text, Site)> {
 
 // Someone else's site gets 404, as if it didn't exist.
 pub fn Viewer.site(self, state: State, id: Str) -> SavedSite {
+  claim if state.sites.row((@reader.owner, id)) is some(stored) and stored.owner == @reader.owner {
+    succeeds and identical(some(result), @open(stored))
+  } else {
+    fails
+  }
+
   error.found(@open(error.found(state.sites.get(@key(id)))))
 }
 
@@ -65,5 +71,11 @@ pub fn Viewer.map_lists<T: Owned>(
 
 // Someone else's list gets 404, as if it didn't exist.
 pub fn Viewer.list(self, state: State, id: Str) -> ObjectList {
+  claim if state.lists.row((@reader.owner, id)) is some(stored) and stored.owner == @reader.owner {
+    succeeds and identical(some(result), @open(stored))
+  } else {
+    fails
+  }
+
   error.found(@open(error.found(state.lists.get(@key(id)))))
 }

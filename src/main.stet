@@ -17,6 +17,7 @@ import ./browser
 import ./lists
 import ./planner { Planner }
 import ./plans
+import ./privacy
 import ./sites
 import ./state { database }
 

@@ -22,6 +22,10 @@ pub const database = saved_state.Database<State>.new()
 
 // Deletes a removed member's rows. The library calls it as that member.
 pub fn State.remove_member(edit self, edit tx: Tx, _member_id: Str) {
+  claim every id: Text {
+    @sites.row((tx.user_id, id)) is none and @lists.row((tx.user_id, id)) is none
+  }
+
   State { sites: _, lists: _ } = self  // A new table won't compile until it's listed here.
   _ = @sites.remove_range(:under(tx.user_id))
   _ = @lists.remove_range(:under(tx.user_id))
@@ -36,11 +40,13 @@ pub State is saved_state.Stored {
 
     only_own_sites = sites.all_changes(before.sites, ((owner, _), _, _) => owner == tx.user_id)
       and sites.all_new_values(before.sites, row => row.owner, id => id == tx.user_id)
-    tx.guard_rule("a member can change only their own sites", only_own_sites)
+    kept_own_sites = tx.keeps_rule("a member can change only their own sites", only_own_sites)
+    proved require kept_own_sites
 
     only_own_lists = lists.all_changes(before.lists, ((owner, _), _, _) => owner == tx.user_id)
       and lists.all_new_values(before.lists, row => row.owner, id => id == tx.user_id)
-    tx.guard_rule("a member can change only their own lists", only_own_lists)
+    kept_own_lists = tx.keeps_rule("a member can change only their own lists", only_own_lists)
+    proved require kept_own_lists
 
     writer = access.writer_for(tx)
     discards_plans = sites.all_changes(before.sites, (_, old_row, new_row) => {
