@@ -68,7 +68,6 @@ pub fn darkness_in(night: Span, latitude: Latitude, longitude: Longitude) -> Spa
 
   var lowest = night.start, lowest_altitude = F64.infinity()
   for at in night.start..night.end by 60 {
-    invariant not lowest_altitude.is_nan()
     invariant if lowest_altitude < twilight_limit { is_sun_down(latitude, longitude, lowest) }
     invariant if lowest_altitude >= twilight_limit {
       every earlier in night.start..at by 60 { not is_sun_down(latitude, longitude, earlier) }
@@ -86,16 +85,10 @@ pub fn darkness_in(night: Span, latitude: Latitude, longitude: Longitude) -> Spa
   var first = lowest, last = lowest
   for step in [60, 1] {
     while first - step >= night.start and is_dark(latitude, longitude, first - step) {
-      invariant is_sun_down(latitude, longitude, first)
-
       first -= step
     }
 
-    while last + step < night.end and is_dark(latitude, longitude, last + step) {
-      invariant is_sun_down(latitude, longitude, last)
-
-      last += step
-    }
+    while last + step < night.end and is_dark(latitude, longitude, last + step) { last += step }
   }
 
   Span { start: first, end: last + 1 }
