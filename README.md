@@ -41,25 +41,69 @@ degrees. An object's coordinates are J2000. The page and the sheet show times in
 `time_zone`, which is UTC if it's left out. NOTES.md has the finer rules and the limits.
 
 ## What's proved
+Each proof is about calls that return, and takes Stet's libraries at their word.
+
+**The plan**
 - For its latitude and its declination on the night, each object in a computed plan is exactly one
   of rising and setting, circumpolar or never rising, by the textbook's conditions. Only the first
-  kind has rise and set times, in the plan and in its JSON.
+  kind has rise and set times.
 - In every plan, cached or not, each window lies inside the darkness, and the darkness inside the
   night. An object's windows are in order and never touch, and one that never rises has none.
-- Given the darkness, an object's transit and how long it stays above the trees, its windows cover
-  just the seconds when both hold. Working out those three is only tested.
+- In a computed plan, an object's windows cover just the seconds when it's dark and the object is
+  above that site's trees. Working out its transit, and how long it stays above the trees once the
+  air has lifted it, is only tested.
+- By the program's formula for the Sun, it's over 18° down in the first and last seconds of the
+  darkness, and isn't in the night's seconds just outside it. A night only has no darkness if the
+  Sun is never that low at any of its minutes. That it stays down in between, and that there's no
+  other dark stretch, is only tested.
+- There's a dusk just when the darkness starts after noon, and a dawn just when it ends before the
+  next noon.
+
+**What a member is sent**
+- The JSON has the plan's own dusk, dawn and darkness, and each object's class, times and windows,
+  in order and to the second. So the rules on windows hold of it too. That's for times in the years
+  0 to 9999, and the proof stops at the record that's encoded.
+- The printout that the page and the sheet share has the plan's dusk and dawn, and a row for each
+  object with its class, just the times of that class, and every window in order. Spelling a time
+  as a weekday and a clock reading, and laying the printout out as HTML or CSV, are only tested.
+- Rounding moves a time by at most 30 seconds. After it, windows are still inside the rounded
+  darkness and in order, and don't overlap, though they may meet or have no length.
+
+**Editing a site**
 - No route can change a site's position or minimum altitude without raising its revision, and a
-  revision never goes back. That plans are cached under it, and so are discarded, is only tested.
-- A stored site or list can only be opened for its owner, taking sign-in on trust.
+  revision never goes back.
+- The page, the sheet and the JSON each ask the cache about the site and the list as that request
+  found them in the store. The question has the site's id, revision, position and minimum altitude,
+  and the night by its longitude and time zone. Finding when that night begins is only tested.
+- Two different questions are never written alike, a new answer is the plan for its question, and a
+  plan reads back as it was written. That the library's cache only gives an answer for the question
+  that it was stored under is only tested.
+- Each of the three passes the cache's answer to the code that lays out its reply, and sends what
+  that returns. No other code uses server/cached's store.
+
+**Privacy,** taking sign-in on trust
+- A stored site or list can only be opened for its owner, who always finds it under its id.
+- No route can add, change or remove another member's site or list.
+- Another member's rows make no difference to what looking up a site or a list gives, or to how it's
+  refused. The routes that list them, the replies to writes, and the sign-in routes are only tested.
+- The change that removes a member's rows leaves none of their sites or lists. That it runs when
+  they leave is only tested.
 
 ## What's checked as it runs
-Every write is refused if it touches another member's rows, or goes over a quota.
+- Every write is refused if it goes over a quota. The proved rules on who may change a row, and on
+  revisions, are checked at every write too.
+- A plan that's read from the cache is checked against the rules on windows.
 
 ## What's only tested
+Besides what's named above:
 - The astronomy. It's compared with worked examples from Meeus's *Astronomical Algorithms*, and with
-  a separate model from pole to pole over the years 1900 to 2200, to 0.05° of altitude.
-- The labels and times that the page, the sheet and the JSON show, and the escaping of names.
-- The cache, including requests that race with an edit.
-- That members can't learn of each other's rows, that those go with the account, and that an
-  acknowledged write survives a crash.
+  a separate model from pole to pole over the years 1900 to 2200, to 0.05° of altitude. Each window
+  is checked to lie between a rise and a set, if the object has those.
+- The text that's sent. The page, the sheet and the JSON are read back and compared, at sites on
+  both sides of the date line, on nights when the clocks change, and in the polar night.
+- The escaping of names.
+- The cache, through all three forms: against a plain model over runs of edits and crashes, with
+  requests that race with an edit, and that a browser is told to keep no copy.
+- That members can't learn of each other's rows by any route, and that an acknowledged write
+  survives a crash.
 - The longest list, through the built server.
