@@ -74,6 +74,21 @@ test "the polar night begins with a dusk and ends with a dawn, and has neither i
   })
 }
 
+test "at the South Pole, whose clocks are half a day ahead, a plan is for the date that was asked" {
+  with_server(() => {
+    ann = sign_up("ann")
+    site = add_site(
+      ann,
+      `{"name":"Pole","latitude":-90,"longitude":0,"elevation":2835,"min_altitude":0,`
+        + `"time_zone":"Antarctica/South_Pole"}`,
+    )
+
+    page = ann.get("/plan?{plan_query(site, add_list(ann), "2027-06-21")}").body
+    expect page.contains("night of Monday 21 June 2027")
+    expect page.contains("<td>Mon 00:02 to Tue 00:02</td>")
+  })
+}
+
 test "a plan needs a real date in range, and the member's own site and list" {
   with_server(() => {
     (ann, bo) = (sign_up("ann"), sign_up("bo"))
