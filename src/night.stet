@@ -19,15 +19,24 @@ const twilight_limit = -18.0
 
 // The night that begins on `date`, from the Sun's transit on that day to its next one.
 pub fn night_of(date: NightDate, longitude: Longitude, time_zone: Zone) -> Span {
-  utc_noon = date.day_number() * day + day / 2
-  var mean_noon = utc_noon - seconds_to_turn(longitude)
+  by_longitude = date.day_number() * day + day / 2 - seconds_to_turn(longitude)
 
   // The date line bends, so the calendar in Samoa, say, is a day ahead of its longitude.
-  clock_noon = utc_noon - time_zone.offset_at(Moment.from_seconds(mean_noon)).seconds
-  if mean_noon - clock_noon > day / 2 { mean_noon -= day }
-  if clock_noon - mean_noon > day / 2 { mean_noon += day }
-
+  offset = time_zone.offset_at(Moment.from_seconds(by_longitude))
+  mean_noon = moved_to(date, offset, by_longitude)
   Span { start: solar_noon(mean_noon, longitude), end: solar_noon(mean_noon + day, longitude) }
+}
+
+// The same time of day as `at`, on `date` by clocks that have this offset.
+fn moved_to(date: NightDate, offset: zone.Offset, at: Instant) -> Instant {
+  require 0 <= at - date.day_number() * day <= day
+  claim (result - at) % day == 0
+  claim (result + offset.seconds).floor_div(day) == date.day_number()
+
+  clock_noon = date.day_number() * day + day / 2 - offset.seconds
+  if at - clock_noon > day / 2 { return at - day }
+  if clock_noon - at > day / 2 { return at + day }
+  at
 }
 
 fn solar_noon(mean_noon: Instant, longitude: Longitude) -> Instant {

@@ -31,6 +31,23 @@ test "a night begins on its date by the site's calendar, on both sides of the da
   expect clocks.to_local(Moment.from_seconds(start)).date == date("2027-03-01")
 }
 
+test "all year, each date's night starts where the last one ended, so none is lost or repeated" {
+  (zone_name, longitude) = each(
+    ("Europe/London", -0.1),
+    ("Pacific/Chatham", -176.5),
+    ("America/Adak", 173.2),
+    ("Antarctica/South_Pole", 0.0),
+    ("Antarctica/South_Pole", -44.7),
+    ("Antarctica/South_Pole", 139.3),
+    ("UTC", 180.0),
+    ("UTC", -180.0),
+  )
+
+  dates = date("2027-01-01").through(date("2027-12-31"))
+  nights = dates.map(night_date => night_at("{night_date}", longitude, zone_name))
+  for i in 1..nights.size { expect nights[i].start == nights[i - 1].end }
+}
+
 test "London's sky is dark from about 17:57 to 06:00 at midwinter, and never at midsummer" {
   dark = darkness_at("2026-12-21", 51.5074, -0.1278) else panic("it gets dark")
   expect is_within_a_minute(dark.start, "2026-12-21T17:57:30Z")
