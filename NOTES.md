@@ -22,8 +22,10 @@
 6. Nobody else can see or change my sites, lists and plans, and they go when I leave.
 
 ## Other rules
-- A night runs from the Sun's transit on its date to the next one. The site's longitude sets the
-  date, unless its time zone is across the date line from that. Years are 1900 to 2200.
+- A night runs from one transit of the Sun to the next. Its date is that of the site's mean noon,
+  by the site's clocks, and the transit is within 17 minutes of that. Years are 1900 to 2200.
+- So if a change of the clocks carries that noon across midnight, as when Samoa crossed the date
+  line, two dates share a night, or a night has no date.
 - It's dark while the Sun's center is more than 18° down. A night has one dark stretch, around the
   Sun's lowest point. Near a pole it may begin or end at noon, and then there's no dusk or dawn.
 - An object rises and sets at 34′ below a level horizon, which allows for the air's refraction. So

@@ -29,14 +29,11 @@ pub fn night_of(date: NightDate, longitude: Longitude, time_zone: Zone) -> Span 
 
 // The same time of day as `at`, on `date` by clocks that have this offset.
 fn moved_to(date: NightDate, offset: zone.Offset, at: Instant) -> Instant {
-  require 0 <= at - date.day_number() * day <= day
   claim (result - at) % day == 0
   claim (result + offset.seconds).floor_div(day) == date.day_number()
 
-  clock_noon = date.day_number() * day + day / 2 - offset.seconds
-  if at - clock_noon > day / 2 { return at - day }
-  if clock_noon - at > day / 2 { return at + day }
-  at
+  date_begins = date.day_number() * day - offset.seconds
+  date_begins + (at - date_begins).floor_mod(day)
 }
 
 fn solar_noon(mean_noon: Instant, longitude: Longitude) -> Instant {

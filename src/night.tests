@@ -31,6 +31,10 @@ test "a night begins on its date by the site's calendar, on both sides of the da
   expect clocks.to_local(Moment.from_seconds(start)).date == date("2027-03-01")
 }
 
+test "180 degrees east and west are one place, and have the same night" {
+  expect night_at("2027-03-01", 180.0) == night_at("2027-03-01", -180.0)
+}
+
 test "all year, each date's night starts where the last one ended, so none is lost or repeated" {
   (zone_name, longitude) = each(
     ("Europe/London", -0.1),
