@@ -159,6 +159,15 @@ test "a plan's page links to its sheet, in which names can't be formulas" {
   })
 }
 
+test "the sheet for a site below sea level has no stray apostrophe" {
+  with_server(() => {
+    ann = sign_up("ann")
+    site = add_site(ann, greenwich.replace(`"elevation":46`, `"elevation":-430`))
+    sheet = ann.get("/plan.csv?{plan_query(site, add_list(ann))}").body
+    expect sheet.contains("430 m") and not sheet.contains("'")
+  })
+}
+
 table Place  | time_zone: Str       | longitude: F64 {
   london     | "Europe/London"      | -0.1
   dublin     | "Europe/Dublin"      | -6.3
