@@ -198,13 +198,14 @@ fn plan_in_every_form(
   latitude: F64,
   trees: Int,
   night: Str,
+  elevation: Int = 0,
 ) -> SentPlan {
   site = json.object()
     .put("name", place.name)
     .put("time_zone", place.time_zone)
     .put("latitude", latitude)
     .put("longitude", place.longitude)
-    .put("elevation", 0)
+    .put("elevation", elevation)
     .put("min_altitude", trees)
     .finish()
   query = plan_query(add_site(member, site), add_list(member, whole_sky()), night)
@@ -212,16 +213,18 @@ fn plan_in_every_form(
 }
 
 type DrawnTrees = Int where 0 <= it <= 90
+type DrawnElevation = Int where -500 <= it <= 9000
 
 test "the page, the sheet and the JSON agree, and keep the rules" (
   place: Place,
   north: DrawnLatitude,
   trees: DrawnTrees,
   day_number: DrawnDay,
+  elevation: DrawnElevation,
 ) {
   with_server(() => {
     night = "{time.Date.from_day_number(day_number)}"
-    _ = plan_in_every_form(sign_up("ann"), place, hundredths(north), trees, night)
+    _ = plan_in_every_form(sign_up("ann"), place, hundredths(north), trees, night, elevation)
   })
 }
 

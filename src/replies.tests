@@ -28,10 +28,12 @@ pub fn read_json(member: TestClient, query: Str) -> SentPlan {
   json.decode<SentPlan>(member.get("/plan.json?{query}").body)
 }
 
-// What's printed of the night's times. A row has an object's name, class, times and windows.
-data Printed { dusk: Text, dawn: Text, rows: List<List<Text>> }
+// All that's printed: the title, each fact with its label, and a row for each object.
+data Printed { title: Text, facts: List<(Text, Text)>, rows: List<List<Text>> }
 
-fn without_coordinates(cells: [Text]) -> List<Text> { cells[..1] + cells[3..] }
+fn Printed.fact(self, label: Str) -> Text {
+  (@facts.first_where(fact => fact.0 == label) else panic("that fact is printed")).1
+}
 
 // Each piece of `html` that's between these tags.
 fn between(html: Str, open: Str, close: Str) -> List<Text> {
@@ -41,32 +43,31 @@ fn between(html: Str, open: Str, close: Str) -> List<Text> {
 fn read_page(member: TestClient, query: Str) -> Printed {
   html = member.get("/plan?{query}").body
   rows = between(between(html, "<tbody>", "</tbody>")[0], "<tr>", "</tr>")
+  (labels, texts) = (between(html, "<dt>", "</dt>"), between(html, "<dd>", "</dd>"))
   Printed {
-    dusk: between(html, "Astronomical dusk</dt><dd>", "</dd>")[0].replace("&#39;", "'"),
-    dawn: between(html, "Astronomical dawn</dt><dd>", "</dd>")[0].replace("&#39;", "'"),
-    rows: rows.map(row => without_coordinates(between(row, "<td>", "</td>"))),
+    title: between(html, "<h1>", "</h1>")[0],
+    facts: List.filled_by(labels.size, i => (labels[i], texts[i].replace("&#39;", "'"))),
+    rows: rows.map(row => between(row, "<td>", "</td>")),
   }
 }
 
 fn read_sheet(member: TestClient, query: Str) -> Printed {
   rows = csv.rows(member.get("/plan.csv?{query}").body, ',')
+  gap = rows.find_where(row => row[0].is_empty()) else panic("a blank row ends the facts")
   Printed {
-    dusk: rows[row_number(rows, "Astronomical dusk")][1],
-    dawn: rows[row_number(rows, "Astronomical dawn")][1],
-    rows: rows[row_number(rows, "Object") + 1..].map(row => without_coordinates(row)),
+    title: rows[0][1],
+    facts: rows[1..gap].map(row => (row[0], row[1])),
+    rows: rows[gap + 2..],
   }
-}
-
-fn row_number(rows: [List<Text>], label: Str) -> Int {
-  rows.find_where(row => row[0] == label) else panic("the sheet has that row")
 }
 
 // Checks the JSON against the rules, and the page and the sheet against the JSON, which it returns.
 pub fn read_every_form(member: TestClient, query: Str, clocks: Zone) -> SentPlan {
   (sent, printed) = (read_json(member, query), read_page(member, query))
   expect read_sheet(member, query) == printed
-  expect is_printed(printed.dusk, sent.dusk, clocks, printed.dusk.starts_with("None: "))
-  expect is_printed(printed.dawn, sent.dawn, clocks, printed.dawn.starts_with("None: "))
+  (dusk, dawn) = (printed.fact("Astronomical dusk"), printed.fact("Astronomical dawn"))
+  expect is_printed(dusk, sent.dusk, clocks, dusk.starts_with("None: "))
+  expect is_printed(dawn, sent.dawn, clocks, dawn.starts_with("None: "))
   expect printed.rows.size == sent.objects.size
   for i, object in sent.objects {
     check_rules(object, sent.darkness)
@@ -86,7 +87,7 @@ fn check_rules(object: SentObject, darkness: SentSpan?) {
 }
 
 fn check_row(row: [Text], object: SentObject, clocks: Zone) {
-  [name, class, rise, transit, set, windows] = row else panic("a row has six other cells")
+  [name, _, _, class, rise, transit, set, windows] = row else panic("a row has eight cells")
   expect name == object.name and class.lower_ascii().replace(" ", "_") == object.class
   expect is_printed(rise, object.rise, clocks, rise == "—")
   expect is_printed(transit, object.transit, clocks, transit == "—")
