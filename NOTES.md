@@ -38,6 +38,8 @@
   of a minute in the night, as some did until 1972, the later times show seconds. The sheet is CSV.
 - No window is dropped or merged by that rounding. So a very short one may start and end in the same
   minute, and one may end in the minute that the next starts.
+- On the sheet, a name that a spreadsheet would take for a formula, a number or a date, such as
+  +40 1234 or 1-2, has an apostrophe before it.
 - A cached plan lasts for at most a day, and not past a restart. One that's discarded, or whose site
   or member is deleted, is never served again, but stays in memory until it's evicted.
 - A member may have 1,000 sites and 100 lists of 10,000 objects. A name is one line of up to 200

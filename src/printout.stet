@@ -44,7 +44,7 @@ pub fn printout_of(agenda: Agenda) -> Printout {
     facts: [
       ("List", agenda.list_name),
       ("Position", position),
-      ("Elevation", "{site.elevation.round_to(1)} m"),
+      ("Elevation", elevation_text(site.elevation)),
       ("Minimum altitude", "{site.min_altitude.round_to(2)}°"),
       ("Time zone", "{site.time_zone} ({clock.usual_offset.name} unless marked)"),
       ("Astronomical dusk", twilight_text(plan, plan.dusk(), clock, "None: already dark at noon")),
@@ -103,7 +103,12 @@ fn hours_text(hours: F64) -> Text {
   "{(seconds / 3600).zero_pad(2)}h {(seconds / 60 % 60).zero_pad(2)}m {(seconds % 60).zero_pad(2)}s"
 }
 
-// It has no sign, which a spreadsheet would take for the start of a formula.
+// These two have no sign, which a spreadsheet would take for the start of a formula.
+fn elevation_text(meters: F64) -> Text {
+  shown = meters.round_to(1)
+  if shown < 0.0 { "{-shown} m below sea level" } else { "{shown} m" }
+}
+
 fn declination_text(degrees: F64) -> Text {
   minutes = nearest(degrees.abs() * 60.0)
   "{(minutes / 60).zero_pad(2)}° {(minutes % 60).zero_pad(2)}′ {north_or_south(degrees)}"
