@@ -32,7 +32,8 @@ pub fn writer_for(tx: Tx) -> Viewer {
 pub fn Viewer.key(self, id: Str) -> (Text, Text) { (@reader.owner, id) }
 
 // Returns none if the viewer may not see this row.
-pub fn Viewer.open<T: Copy>(self, stored: Private<T>) -> T? {
+pub fn Viewer.open<T>(self, stored: Private<T>) -> read T? {
+  from stored
   claim (result is not none) == (stored.owner == @reader.owner)
 
   stored.read(@reader)
@@ -55,7 +56,7 @@ pub fn Viewer.site(self, state: State, id: Str) -> SavedSite {
   error.found(@open(error.found(state.sites.get(@key(id)))))
 }
 
-// Describes each of the viewer's lists. They can be long, so this doesn't gather them all first.
+// Describes each of the viewer's lists. They can be long, so this doesn't copy them.
 pub fn Viewer.map_lists<T: Owned>(
   self,
   state: State,
@@ -63,7 +64,9 @@ pub fn Viewer.map_lists<T: Owned>(
 ) -> List<T> {
   var described = List<T>()
   for row in state.lists.all().under(@reader.owner) {
-    if @open(row.value()) is some(list) { described.push(describe(row.key().1, list)) }
+    row.read(stored => {
+      if @open(stored) is some(list) { described.push(describe(row.key().1, list)) }
+    })
   }
 
   described
