@@ -44,9 +44,10 @@ degrees. An object's coordinates are J2000. The page and the sheet show times in
 Each proof is about calls that return, and takes Stet's libraries at their word.
 
 **The plan**
-- For its latitude and its declination on the night, each object in a computed plan is exactly one
-  of rising and setting, circumpolar or never rising, by the textbook's conditions. Only the first
-  kind has rise and set times.
+- For the site's latitude and its declination on the night, each object in a computed plan is
+  exactly one of rising and setting, circumpolar or never rising, by the textbook's conditions for a
+  horizon 34′ down. Only the first kind has rise and set times. Working out that declination from
+  the catalog's, and turning degrees into whole millionths, are only tested.
 - In every plan, cached or not, each window lies inside the darkness, and the darkness inside the
   night. An object's windows are in order and never touch, and one that never rises has none.
 - In a computed plan, an object's windows cover just the seconds when it's dark and the object is

@@ -48,6 +48,7 @@ pub fn plan_for(viewpoint: Viewpoint, night_span: Span, objects: [CatalogObject]
     its_track = track.track_of(object, viewpoint.latitude, viewpoint.longitude, night_span)
     sighting = result.sightings[i]
     identical(sighting.object, object)
+      and its_track.latitude == track.angle_of(viewpoint.latitude)
       and its_track.has_class_of(sighting.course)
       and sighting.course == its_track.course()
       and sighting.has_exact_windows(

@@ -88,10 +88,11 @@ fn agenda_for(caller: SignedIn<Text>, request: Request, wanted: Wanted) -> Agend
     last cached.Cache<Planner>.ask returned answer and identical(result.plan, answer)
   }
 
-  // The plan is shown under the same site's name and clocks, and the date that was asked for.
+  // It's shown under the same site and list, and the date that was asked for.
   claim if succeeds {
     result.date == wanted.night
-      and any access.Viewer.site returned saved { identical(result.site, saved.site) }
+      and (any access.Viewer.site returned saved { identical(result.site, saved.site) })
+      and any access.Viewer.list returned list { result.list_name == list.name }
   }
 
   rate.enforce(plan_requests, caller.id)

@@ -33,6 +33,8 @@ pub fn track_of(
   longitude: Longitude,
   night: Span,
 ) -> Track {
+  claim result.latitude == angle_of(latitude)
+
   midnight = (night.start + night.end) / 2
   in_catalog = Direction {
     right_ascension: object.ra_hours * 15.0,
@@ -86,16 +88,19 @@ pub type Course =
 
 pub Course is Json
 
+// The claims spell out the 34 minutes for themselves, so that a slip in `horizon` can't pass.
+spec fn refraction() -> Int { 566_667 }
+
 // The object is so near a celestial pole that the pole's height keeps it up all day.
 pub spec fn Track.is_circumpolar(self) -> Bool {
-  right_angle - @declination < @latitude - horizon
-    or right_angle + @declination < -@latitude - horizon
+  right_angle - @declination < @latitude + refraction()
+    or right_angle + @declination < -@latitude + refraction()
 }
 
 // The object passes so far south or north of the zenith that even its transit is out of sight.
 pub spec fn Track.is_never_up(self) -> Bool {
-  @declination <= @latitude - right_angle + horizon
-    or @declination >= @latitude + right_angle - horizon
+  @declination <= @latitude - right_angle - refraction()
+    or @declination >= @latitude + right_angle + refraction()
 }
 
 pub spec fn Track.has_class_of(self, course: Course) -> Bool {
