@@ -9,14 +9,19 @@
   within a fraction of a degree of a boundary can change class over the years.
 - **Should the club see each other's sites and lists?** A site is often a home address, so each
   member sees only their own. Anyone who can reach the server may join.
+- **May a night have two dark stretches?** The spec gives it one interval. But within 6° of a pole,
+  as the polar night begins or ends, the Sun can go past 18° down twice between one noon and the
+  next. The plan has the deeper stretch, and leaves out the other, in which the Sun is less than
+  0.02° past the limit. At 89° that's minutes, but at 89.95° N, 150° W on 2027-01-28 it's five hours,
+  and the plan keeps three. The alternative is a list of dark stretches, each with a dusk and a dawn.
 
 ## Rules that must always hold
 1. At my latitude, an object with a given declination is exactly one of rising and setting,
    circumpolar or never rising, and only the first kind has rise and set times.
 2. Every viewing window lies inside that night's darkness.
 3. An object's windows for a night are in order, and never overlap.
-4. I'm never sent to look for an object that's behind my trees, and no dark time when it's above
-   them is left out.
+4. I'm never sent to look for an object that's behind my trees, and none of the night's darkness
+   when it's above them is left out.
 5. Once I've edited a site's position or minimum altitude, I never get a plan that was cached for
    that site before the edit.
 6. Nobody else can see or change my sites, lists and plans, and they go when I leave.

@@ -55,8 +55,8 @@ Each proof is about calls that return, and takes Stet's libraries at their word.
   air has lifted it, is only tested.
 - By the program's formula for the Sun, it's over 18° down in the first and last seconds of the
   darkness, and isn't in the night's seconds just outside it. A night only has no darkness if the
-  Sun is never that low at any of its minutes. That it stays down in between, and that there's no
-  other dark stretch, is only tested.
+  Sun is never that low at any of its minutes. That it stays down in between is only tested. So is
+  that there's no other dark stretch, which holds only up to 84° of latitude (see NOTES.md).
 - The step that allows for the date line puts a noon on the date that was asked for, by the offset
   that it's given. Finding that offset, the noon and the Sun's transit is only tested.
 - There's a dusk just when the darkness starts after noon, and a dawn just when it ends before the

@@ -100,3 +100,38 @@ test "that holds through the weeks when darkness comes and goes near a pole" {
     check_darkness(night_date, latitude, 15.6)
   }
 }
+
+// How far past the limit the program's own Sun gets, at the night's minutes outside its darkness.
+// The model's tolerance is too wide to show this.
+fn depth_left_out(night: Span, latitude: F64, longitude: F64) -> F64 {
+  dark = darkness_in(night, latitude, longitude)
+  var depth = 0.0
+  for at in night.start..night.end by 60 {
+    altitude = sun_altitude(latitude, longitude, at)
+    if dark is some(span) and span.start <= at < span.end {
+      expect altitude < -18.0
+    } else {
+      depth = max(depth, -18.0 - altitude)
+    }
+  }
+
+  depth
+}
+
+test "no dark minute is left out, unless it's barely dark and within 6 degrees of a pole" (
+  day_number: DrawnDay,
+  north: DrawnLatitude,
+  east: DrawnLongitude,
+) {
+  (latitude, longitude) = (hundredths(north), hundredths(east))
+  night = night_of(time.Date.from_day_number(day_number), longitude, Zone.new_utc())
+  depth = depth_left_out(night, latitude, longitude)
+  expect if latitude.abs() <= 84.0 { depth == 0.0 } else { depth < 0.02 }
+}
+
+test "there, a night can have a second dark stretch, which is left out" {
+  (day_text, latitude, longitude) =
+    each(("2027-01-25", 89.0, 80.0), ("2026-11-12", 89.94, -56.0), ("2027-01-28", 89.95, -150.0))
+
+  expect 0.0 < depth_left_out(night_at(day_text, longitude), latitude, longitude) < 0.02
+}
