@@ -49,4 +49,6 @@
   or member is deleted, is never served again, but stays in memory until it's evicted.
 - A member may have 1,000 sites and 100 lists of 10,000 objects. A name is one line of up to 200
   bytes, and an elevation is from -500 m to 9,000 m.
+- A member who leaves has to send their password, unless they signed in during the last ten minutes,
+  when it isn't looked at. What's deleted may stay in the data's files for a day.
 - A member may ask for 600 plans at once, and then 600 a minute, before getting 429.

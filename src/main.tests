@@ -2,7 +2,9 @@
 import tasks
 import server/access_test { Customer }
 import server/request_search
-import server/scenarios { Reply, TestClient, anonymous, becomes_true, day, stored_rows, wait }
+import server/scenarios {
+  Reply, TestClient, anonymous, becomes_true, count_files_containing, day, stored_rows, wait,
+}
 import server/two_worlds
 import ./scenes {
   add_list, add_site, greenwich, log_in, plan_query, showpieces, sign_up, with_server,
@@ -68,6 +70,22 @@ test "nobody else can tell that Ann has a site or a list" with scenarios {
     (ann, bo) = (sign_up("ann"), sign_up("bo"))
     _ = add_site_and_list(bo)
     _ = worlds.secretly(owner: ann, outsiders: [bo, anonymous()], () => add_site_and_list(ann))
+  })
+}
+
+test "a member who leaves has nothing kept, in a stored response or after a day on the disk"
+    with scenarios {
+  with_server(() => {
+    (ann, bo) = (sign_up("ann"), sign_up("bo"))
+    expect add_site_once(ann, 0).status() == 201 and count_files_containing("Greenwich") > 0
+    list = add_list(bo)
+
+    expect ann.delete("/me").status() == 204
+    expect becomes_true(1m, () => not stored_rows().any(row => row.value.contains("Greenwich")))
+    expect sign_up("ann").get("/sites").int_at("sites.size") == 0
+    wait(day)
+    expect count_files_containing("Greenwich") == 0
+    expect bo.get("/lists/{list}").status() == 200
   })
 }
 
