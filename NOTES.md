@@ -8,7 +8,10 @@
   and are precessed to the night. The class goes by the declination on that night, so an object
   within a fraction of a degree of a boundary can change class over the years.
 - **Should the club see each other's sites and lists?** A site is often a home address, so each
-  member sees only their own. Anyone who can reach the server may join.
+  member sees only their own.
+- **Who may join, and how much may they store?** Anyone who can reach the server may join, and each
+  account's lists may take about 280 MB of memory. So a stranger can fill it, and members' long plans
+  and new sign-ups are then refused. The alternative is joining by invitation, with a smaller quota.
 - **May a night have two dark stretches?** The spec gives it one interval. But within 6° of a pole,
   as the polar night begins or ends, the Sun can go past 18° down twice between one noon and the
   next. The plan has the deeper stretch, and leaves out the other, in which the Sun is less than
@@ -46,9 +49,11 @@
 - On the sheet, a name that a spreadsheet would take for a formula, a number or a date, such as
   +40 1234 or 1-2, has an apostrophe before it.
 - A cached plan lasts for at most a day, and not past a restart. One that's discarded, or whose site
-  or member is deleted, is never served again, but stays in memory until it's evicted.
+  or member is deleted, is never served again, but stays in memory until it's evicted. All members
+  share the cache, so one's long plans can evict another's, which are then computed again.
 - A member may have 1,000 sites and 100 lists of 10,000 objects. A name is one line of up to 200
-  bytes, and an elevation is from -500 m to 9,000 m.
+  bytes, and an elevation is from -500 m to 9,000 m. A list's JSON may take 8 MiB, which is enough
+  for any list unless most of its names' bytes are sent as six-byte escapes.
 - A member who leaves has to send their password, unless they signed in during the last ten minutes,
   when it isn't looked at. What's deleted may stay in the data's files for a day.
 - A member may ask for 600 plans at once, and then 600 a minute, before getting 429.

@@ -103,10 +103,11 @@ Besides what's named above:
   a separate model from pole to pole over the years 1900 to 2200, to 0.05° of altitude. Each window
   is checked to lie between a rise and a set, if the object has those.
 - The text that's sent. The page, the sheet and the JSON are read back and compared, at sites on
-  both sides of the date line, on nights when the clocks change, and in the polar night.
+  both sides of the date line and below sea level, on nights when the clocks change, and in the
+  polar night.
 - The escaping of names.
 - The cache, through all three forms: against a plain model over runs of edits and crashes, with
   requests that race with an edit, and that a browser is told to keep no copy.
 - That members can't learn of each other's rows by any route, and that an acknowledged write
   survives a crash.
-- The longest list, through the built server.
+- The longest list, through the built server, and that naming a member's lists doesn't copy them.

@@ -13,7 +13,7 @@ pub fn add_routes(edit router: http.Router<Text>) {
   router.read("GET /lists/:id", show)
   router.write("DELETE /lists/:id", delete)
 
-  // This fits the longest list, with the longest names, even if JSON escapes every letter.
+  // This fits the longest list, with the longest names, even if JSON escapes all but ASCII.
   router.with(http.Options { max_body: 8 << 20 }, group => {
     // allow(mass-assignment): an ObjectList has only what its owner chooses.
     group.write("POST /lists", create)

@@ -69,7 +69,7 @@ fn show_json(caller: SignedIn<Text>, request: Request, wanted: Wanted) -> PlanRe
   plan_json.response_for(agenda_for(caller, request, wanted))
 }
 
-// Each new plan takes room in the cache, so this keeps one member from crowding out the others'.
+// This bounds one member's use of the CPU. Their long plans can still evict others' from the cache.
 const plan_requests = rate.Rate { name: "plans", n: 600, per: 1m, burst: 600 }
 
 fn agenda_for(caller: SignedIn<Text>, request: Request, wanted: Wanted) -> Agenda {
