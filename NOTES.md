@@ -1,22 +1,9 @@
 # Notes
 
 ## Open questions about the spec
-- **What should a site's elevation change?** The spec has an object's class depend on latitude and
-  declination alone, so elevation doesn't lower the horizon here, as it would on a peak above the
-  sea. It only thins the air that lifts an object over the site's minimum altitude.
-- **Which declination decides the class?** Coordinates are taken as J2000, as catalogs give them,
-  and are precessed to the night. The class goes by the declination on that night, so an object
-  within a fraction of a degree of a boundary can change class over the years.
-- **Should the club see each other's sites and lists?** A site is often a home address, so each
-  member sees only their own.
 - **Who may join, and how much may they store?** Anyone who can reach the server may join, and each
   account's lists may take about 280 MB of memory. So a stranger can fill it, and members' long plans
   and new sign-ups are then refused. The alternative is joining by invitation, with a smaller quota.
-- **May a night have two dark stretches?** The spec gives it one interval. But within 6° of a pole,
-  as the polar night begins or ends, the Sun can go past 18° down twice between one noon and the
-  next. The plan has the deeper stretch, and leaves out the other, in which the Sun is less than
-  0.02° past the limit. At 89° that's minutes, but at 89.95° N, 150° W on 2027-01-28 it's five hours,
-  and the plan keeps three. The alternative is a list of dark stretches, each with a dusk and a dawn.
 
 ## Rules that must always hold
 1. At my latitude, an object with a given declination is exactly one of rising and setting,
@@ -27,7 +14,8 @@
    when it's above them is left out.
 5. Once I've edited a site's position or minimum altitude, I never get a plan that was cached for
    that site before the edit.
-6. Nobody else can see or change my sites, lists and plans, and they go when I leave.
+6. Nobody else, in the club or out of it, can see or change my sites, lists and plans, and they go
+   when I leave.
 
 ## Other rules
 - A night runs from one transit of the Sun to the next. Its date is that of the site's mean noon,
@@ -36,6 +24,12 @@
   line, two dates share a night, or a night has no date.
 - It's dark while the Sun's center is more than 18° down. A night has one dark stretch, around the
   Sun's lowest point. Near a pole it may begin or end at noon, and then there's no dusk or dawn.
+- Within 6° of a pole, the Sun can go past 18° down twice between one noon and the next. The night's
+  dark stretch is then the deeper one. README.md says how much that leaves out.
+- Coordinates are J2000, and are precessed to the night. The class goes by the declination on that
+  night, so an object within a fraction of a degree of a boundary can change class over the years.
+- A site's elevation doesn't lower its horizon. It only thins the air that lifts an object over the
+  site's minimum altitude.
 - An object rises and sets at 34′ below a level horizon, which allows for the air's refraction. So
   from 50° north, it's circumpolar above about 39.43° and not 40°.
 - The rise, transit and set are those of the pass whose transit is nearest the middle of the night,

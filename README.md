@@ -40,6 +40,11 @@ Latitude is in degrees north, longitude in degrees east, elevation in meters and
 degrees. An object's coordinates are J2000. The page and the sheet show times in the site's
 `time_zone`, which is UTC if it's left out. NOTES.md has the finer rules and the limits.
 
+A plan has one dark stretch. Within 6° of a pole, as the polar night begins or ends, a night can have
+two. The plan has the deeper one, and leaves out the other, in which the Sun is less than 0.02° past
+the limit. At 89° that's minutes, but at 89.95° N, 150° W on 2027-01-28 it's five hours, and the plan
+keeps three.
+
 ## What's proved
 Each proof is about calls that return, and takes Stet's libraries at their word.
 
@@ -56,7 +61,7 @@ Each proof is about calls that return, and takes Stet's libraries at their word.
 - By the program's formula for the Sun, it's over 18° down in the first and last seconds of the
   darkness, and isn't in the night's seconds just outside it. A night only has no darkness if the
   Sun is never that low at any of its minutes. That it stays down in between is only tested. So is
-  that there's no other dark stretch, which holds only up to 84° of latitude (see NOTES.md).
+  that there's no other dark stretch, which holds only up to 84° of latitude (see above).
 - The step that allows for the date line puts a noon on the date that was asked for, by the offset
   that it's given. Finding that offset, the noon and the Sun's transit is only tested.
 - There's a dusk just when the darkness starts after noon, and a dawn just when it ends before the
