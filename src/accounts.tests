@@ -1,4 +1,5 @@
-import server/scenarios { TestClient, anonymous }
+import json
+import server/scenarios { anonymous, kill, move_clock, start }
 import ./scenes { add_site, sign_up, with_server }
 
 with scenarios
@@ -18,5 +19,44 @@ test "a member who has only just joined needs their password to leave" {
 
     expect ann.call("DELETE", "/me", `{"password":"ann password"}`).status() == 204
     expect not can_sign_in("ann")
+  })
+}
+
+type Seconds = Int where -3600 <= it <= 3600
+type Event = sign_in_again | clock_moves(Seconds) | crash
+type Events = List<Event> where it.size <= 4
+type Guess = nothing_sent | anothers_password | other(Text)
+
+fn Guess.body(self) -> Text {
+  match self {
+    :nothing_sent => "\{}"
+    :anothers_password => `{"password":"bo password"}`
+    :other(text) => json.object().put("password", text).finish()
+  }
+}
+
+test "whatever came before, only a member's own password deletes their account" (
+  events: Events,
+  guess: Guess,
+) {
+  if guess == :other("ann password") { return }
+
+  with_server(() => {
+    var ann = sign_up("ann")
+    (_, site) = (sign_up("bo"), add_site(ann))
+    for event in events {
+      match event {
+        :sign_in_again => ann = scenes.log_in("ann")
+        :clock_moves(seconds) => move_clock(Duration.from_seconds(seconds))
+        :crash => {
+          kill()
+          start([])
+        }
+      }
+    }
+
+    expect ann.call("DELETE", "/me", guess.body()).status() == 403
+    expect ann.get("/sites/{site}").status() == 200
+    expect ann.call("DELETE", "/me", `{"password":"ann password"}`).status() == 204
   })
 }

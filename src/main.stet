@@ -28,6 +28,11 @@ claim never uses private_rows.read_as except [access.viewer_for, access.writer_f
 // Nothing else uses a cache, so nothing else could keep a plan after its site is edited.
 claim never uses cached.Store except [plans.agenda_for]
 
+// An account is only removed by the library's call that checks the password, with no time in which
+// it isn't asked for.
+claim never uses members.remove_account except [accounts.leave]
+claim before members.delete_account(password_grace: grace) { grace == 0s }
+
 fn add_routes(edit router: http.Router<Text>) {
   accounts.add_routes(edit router)
   sites.add_routes(edit router)
