@@ -16,6 +16,7 @@
    that site before the edit.
 6. Nobody else, in the club or out of it, can see or change my sites, lists and plans, and they go
    when I leave.
+7. My account is never deleted without my password.
 
 ## Other rules
 - A night runs from one transit of the Sun to the next. Its date is that of the site's mean noon,
@@ -48,6 +49,5 @@
 - A member may have 1,000 sites and 100 lists of 10,000 objects. A name is one line of up to 200
   bytes, and an elevation is from -500 m to 9,000 m. A list's JSON may take 8 MiB, which is enough
   for any list unless most of its names' bytes are sent as six-byte escapes.
-- A member who leaves has to send their password, unless they signed in during the last ten minutes,
-  when it isn't looked at. What's deleted may stay in the data's files for a day.
+- What's deleted may stay in the data's files for a day.
 - A member may ask for 600 plans at once, and then 600 a minute, before getting 429.

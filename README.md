@@ -28,7 +28,8 @@ Or open http://127.0.0.1:8080/ in a browser, sign in, and choose the plan there.
 
 | Route | What it does |
 |-|-|
-| `POST /join`, `/login`, `/logout`, `DELETE /me` | Accounts. A session is a cookie |
+| `POST /join`, `/login`, `/logout` | Accounts. A session is a cookie |
+| `DELETE /me` | Deletes your account, sites and lists. It gets 403 without your `password` |
 | `GET`, `POST /sites` and `GET`, `PATCH`, `DELETE /sites/:id` | Your sites |
 | `GET`, `POST /lists` and `GET`, `PUT`, `DELETE /lists/:id` | Your lists of objects |
 | `GET /plan?site=ID&list=ID&night=DATE` | The plan for the night that begins on that date, as a page |

@@ -36,6 +36,7 @@ test "whatever fails, an acknowledged site is kept and a retry doesn't save it t
 // The next three tests find each route by themselves. If one of them can't make a request work,
 // send that route one here.
 fn set_up_customer(name: Str) -> Customer {
+  _ = sign_up(name).call("DELETE", "/me", "password={name}+password", :form)
   (owner, spare) = (sign_up(name), log_in(name))
   site = add_site(owner, greenwich.replace("Greenwich", "{name}'s garden"))
   list = add_list(owner, showpieces.replace("Showpieces", "{name}'s favorites"))
@@ -80,7 +81,7 @@ test "a member who leaves has nothing kept, in a stored response or after a day 
     expect add_site_once(ann, 0).status() == 201 and count_files_containing("Greenwich") > 0
     list = add_list(bo)
 
-    expect ann.delete("/me").status() == 204
+    expect ann.call("DELETE", "/me", `{"password":"ann password"}`).status() == 204
     expect becomes_true(1m, () => not stored_rows().any(row => row.value.contains("Greenwich")))
     expect sign_up("ann").get("/sites").int_at("sites.size") == 0
     wait(day)
