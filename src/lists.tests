@@ -1,3 +1,4 @@
+import tasks
 import server/scenarios { kill, start }
 import ./scenes { add_list, showpieces, sign_up, with_server }
 
@@ -40,5 +41,47 @@ test "an object that can't be in the sky is refused, and the reply says which" {
     }
 
     expect ann.get("/lists").int_at("lists.size") == 0
+  })
+}
+
+fn list_of(size: Size, name: Str = "Survey") -> Text {
+  objects = List.filled(size, `{"name":"M42","ra_hours":5,"dec_degrees":-5}`)
+  `{"name":"` + name + `","objects":[` + objects.join(",") + "]}"
+}
+
+test "a member's lists hold at most 50,000 objects in all" {
+  with_server(() => {
+    ann = sign_up("ann")
+    first = "/lists/{add_list(ann, list_of(10_000))}"
+    for _ in 0..4 { expect ann.post("/lists", list_of(10_000)).status() == 201 }
+
+    full = ann.get("/lists").body
+    refused = ann.post("/lists", list_of(1))
+    expect refused.status() == 409 and refused.text_at("message").contains("50,000")
+    expect ann.get("/lists").body == full
+
+    empty = "/lists/{add_list(ann, list_of(0))}"
+    expect ann.put(empty, list_of(1, "Renamed")).status() == 409
+    expect ann.get(empty).text_at("name") == "Survey" and ann.get(empty).int_at("objects.size") == 0
+
+    // A list that's replaced counts at its new size only.
+    expect ann.put(first, list_of(10_000).replace("M42", "M43")).status() == 200
+    expect ann.put(first, list_of(9_999)).status() == 200
+    expect ann.post("/lists", list_of(2)).status() == 409
+    expect ann.post("/lists", list_of(1)).status() == 201
+
+    expect sign_up("bob").post("/lists", list_of(10_000)).status() == 201
+  })
+}
+
+test "of four lists that arrive at once, only the one that fits is kept" {
+  with_server(() => {
+    (ann, longest) = (sign_up("ann"), list_of(10_000))
+    for _ in 0..4 { _ = add_list(ann, longest) }
+
+    statuses =
+      simulate(only: [], () => tasks.map_index(4, _ => ann.post("/lists", longest).status()))
+    expect statuses.sorted() == [201, 409, 409, 409]
+    expect ann.get("/lists").int_at("lists.size") == 5
   })
 }
