@@ -1,5 +1,6 @@
 // These tests break each rule in `State.rules` on purpose. The routes never do, so nothing else
 // would notice if a rule were weakened or removed.
+import ./catalog { CatalogObject }
 import ./site { Site }
 
 // Returns whether the rules let `user_id` make this edit, starting from a State in which Ann has
@@ -8,6 +9,10 @@ fn is_allowed(user_id: Str, make_edit: fn(edit State)) -> Bool {
   var before = State {}
   add_site(edit before, "ann", 0)
   add_list(edit before, "ann", 0)
+  is_allowed_from(before, user_id, make_edit)
+}
+
+fn is_allowed_from(before: State, user_id: Str, make_edit: fn(edit State)) -> Bool {
   var after = copy before, tx = saved_state.fake_tx(user_id, Moment.epoch())
   make_edit(edit after)
   saved_state.run_rules(before, after, edit tx)
@@ -56,6 +61,45 @@ test "a member can change only their own lists" {
 test "a member has at most 100 lists" {
   expect is_allowed("ann", state => for i in 1..100 { add_list(edit state, "ann", i) })
   expect not is_allowed("ann", state => for i in 1..101 { add_list(edit state, "ann", i) })
+}
+
+// Leaves the owner with just these lists.
+fn set_lists(edit state: State, owner: Str, sizes: [Int]) {
+  _ = state.lists.remove_range(:under(owner))
+  object = CatalogObject { name: "M42", ra_hours: 5.0, dec_degrees: -5.0 }
+  for i, size in sizes {
+    list = ObjectList { name: "Survey", objects: List.filled(size, object) }
+    state.lists.put((owner, "{i}"), Private(owner, list))
+  }
+}
+
+// Each of these comes with four full lists, so that their totals fall on both sides of the limit.
+table Length  | size: Int {
+  empty       | 0
+  single      | 1
+  nearly_full | 9_999
+  full        | 10_000
+}
+
+type Lengths = List<Length> where it.size <= 3
+
+fn sizes_of(lengths: Lengths) -> List<Int> {
+  List.filled(4, 10_000) + lengths.map(length => length.size)
+}
+
+test "a change is refused just when it raises a member's objects to more than 50,000" (
+  earlier: Lengths,
+  later: Lengths,
+  neighbors: Lengths,
+) {
+  var before = State {}
+  set_lists(edit before, "ann", sizes_of(earlier))
+  set_lists(edit before, "anna", sizes_of(neighbors))
+
+  (old_total, new_total) = (sizes_of(earlier).sum(), sizes_of(later).sum())
+  is_refused =
+    not is_allowed_from(before, "ann", state => set_lists(edit state, "ann", sizes_of(later)))
+  expect is_refused == (new_total > old_total and new_total > 50_000)
 }
 
 test "a member has at most 1,000 sites" {
