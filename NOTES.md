@@ -1,9 +1,8 @@
 # Notes
 
 ## Open questions about the spec
-- **Who may join, and how much may they store?** Anyone who can reach the server may join, and each
-  account's lists may take about 280 MB of memory. So a stranger can fill it, and members' long plans
-  and new sign-ups are then refused. The alternative is joining by invitation, with a smaller quota.
+- **Who may join?** Anyone who can reach the server may, so a stranger can fill its memory by making
+  many accounts. The alternative is joining by invitation.
 
 ## Rules that must always hold
 1. At my latitude, an object with a given declination is exactly one of rising and setting,
@@ -17,6 +16,8 @@
 6. Nobody else, in the club or out of it, can see or change my sites, lists and plans, and they go
    when I leave.
 7. My account is never deleted without my password.
+8. No request raises the number of objects in my lists to more than 50,000, even when several arrive
+   at once.
 
 ## Other rules
 - A night runs from one transit of the Sun to the next. Its date is that of the site's mean noon,
@@ -49,5 +50,8 @@
 - A member may have 1,000 sites and 100 lists of 10,000 objects. A name is one line of up to 200
   bytes, and an elevation is from -500 m to 9,000 m. A list's JSON may take 8 MiB, which is enough
   for any list unless most of its names' bytes are sent as six-byte escapes.
+- A write that would break rule 8 gets 409, and a replaced list counts at its new size only. A member
+  whose older lists hold more than 50,000 objects keeps them, and may do anything that doesn't raise
+  their total.
 - What's deleted may stay in the data's files for a day.
 - A member may ask for 600 plans at once, and then 600 a minute, before getting 429.

@@ -1,6 +1,6 @@
 import tasks
 import server/scenarios { kill, start }
-import ./scenes { add_list, showpieces, sign_up, with_server }
+import ./scenes { add_list, list_of, showpieces, sign_up, with_server }
 
 with scenarios
 
@@ -42,11 +42,6 @@ test "an object that can't be in the sky is refused, and the reply says which" {
 
     expect ann.get("/lists").int_at("lists.size") == 0
   })
-}
-
-fn list_of(size: Size, name: Str = "Survey") -> Text {
-  objects = List.filled(size, `{"name":"M42","ra_hours":5,"dec_degrees":-5}`)
-  `{"name":"` + name + `","objects":[` + objects.join(",") + "]}"
 }
 
 test "a member's lists hold at most 50,000 objects in all" {

@@ -33,6 +33,11 @@ pub const showpieces = `{"name":"Showpieces","objects":[`
 pub const hercules =
   `{"name":"Hercules","objects":[{"name":"M13","ra_hours":16.6949,"dec_degrees":36.4613}]}`
 
+pub fn list_of(size: Size, name: Str = "Survey") -> Text {
+  objects = List.filled(size, `{"name":"M42","ra_hours":5,"dec_degrees":-5}`)
+  `{"name":"` + name + `","objects":[` + objects.join(",") + "]}"
+}
+
 // Returns the new list's id.
 pub fn add_list(member: TestClient, list: Str = showpieces) -> Text {
   member.post("/lists", list).text_at("id")

@@ -9,6 +9,7 @@ import ./site { SavedSite }
 
 const max_sites = 1_000
 const max_lists = 100
+const max_objects = 50_000  // in all of a member's lists
 
 // A row's key is its owner and its id. Only access.stet can look inside a `Private` row.
 pub type State {
@@ -69,7 +70,19 @@ pub State is saved_state.Stored {
       lists.count_under(tx.user_id) <= max_lists,
       message: "You have too many lists.",
     )
+
+    // Older data may be over this limit. Its owner keeps it, and may do whatever doesn't add to it.
+    objects = after.count_objects(writer)
+    tx.guard_rule(
+      "no change raises a member's objects to more than 50,000",
+      objects <= max_objects or objects <= before.count_objects(writer),
+      message: "Your lists may hold at most 50,000 objects in all.",
+    )
   }
+}
+
+fn State.count_objects(self, owner: access.Viewer) -> Int {
+  owner.map_lists(self, (_, list) => list.objects.size).sum()
 }
 
 // A revision never comes round again, and it's kept only if the site has the same view of the sky.
