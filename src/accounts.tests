@@ -1,12 +1,8 @@
 import json
-import server/scenarios { anonymous, kill, move_clock, start }
-import ./scenes { add_site, sign_up, with_server }
+import server/scenarios { kill, move_clock, start }
+import ./scenes { add_site, can_sign_in, sign_up, with_server }
 
 with scenarios
-
-fn can_sign_in(name: Str) -> Bool {
-  anonymous().post("/login", "name={name}&password={name}+password", :form).status() == 200
-}
 
 test "a member who has only just joined needs their password to leave" {
   with_server(() => {

@@ -13,6 +13,10 @@ pub fn log_in(name: Str) -> TestClient {
     .with_login(anonymous().post("/login", "name={name}&password={name}+password", :form))
 }
 
+pub fn can_sign_in(name: Str) -> Bool {
+  anonymous().post("/login", "name={name}&password={name}+password", :form).status() == 200
+}
+
 pub const greenwich = `{"name":"Greenwich","latitude":51.4769,"longitude":-0.0005,"elevation":46,"min_altitude":20,"time_zone":"Europe/London"}`
 
 pub const low_trees = greenwich.replace(`"min_altitude":20`, `"min_altitude":10`)
