@@ -74,3 +74,70 @@ test "where the club has set no code, any that's sent is ignored" {
       == 200
   })
 }
+
+// No byte of a code is special, so its spaces, accents and signs all have to be sent as they are.
+const odd_codes: List<Text> = [
+  "andromeda-2027", " M31 & M33 = 2% ", "Étoile-polaire", "123456789012",
+]
+
+type Guess = right | shortened(u8) | lengthened(Char) | trimmed | upper_case | other(Text)
+
+fn Guess.at(self, code: Str) -> Text {
+  match self {
+    :right => code
+    :shortened(size) => code.first_bytes(size)
+    :lengthened(c) => "{code}{c}"
+    :trimmed => code.trim()
+    :upper_case => code.upper_ascii()
+    :other(text) => text
+  }
+}
+
+type CodeNumber = Int where 0 <= it < 4
+
+test "whatever is sent, an account is made just when it has the club's code" (
+  number: CodeNumber,
+  guess: Guess,
+  is_form: Bool,
+) {
+  (code, sent) = (odd_codes[number], guess.at(odd_codes[number]))
+  with_code(code, () => {
+    expect join("ann", code).status() == 200
+
+    (taken, free) = (join_by(is_form, "ann", sent), join_by(is_form, "bob", sent))
+    expect can_sign_in("bob") == (sent == code)
+    if sent == code {
+      expect taken.status() == 409 and free.status() == 200
+    } else {
+      expect taken.status() == 403 and free.status() == 403 and taken.body == free.body
+    }
+  })
+}
+
+fn join_by(is_form: Bool, name: Str, code: Str) -> Reply {
+  if not is_form { return join(name, code) }
+  anonymous()
+    .post("/join", "name={name}&password={name}+password&code={code.percent_encode()}", :form)
+}
+
+test "a code that isn't text, or a body that can't be read, is refused as a wrong code is" {
+  with_code("123456789012", () => {
+    wrong = join("ann", "a wrong code")
+    login = `{"name":"ann","password":"ann password","code":`
+    for code in [
+      "123456789012}",
+      "null}",
+      "true}",
+      `["123456789012"]}`,
+      `"123456789012\u0000"}`,
+      "",
+    ] {
+      refused = anonymous().post("/join", login + code)
+      expect refused.status() == 403 and refused.body == wrong.body
+    }
+
+    expect anonymous().post("/join", "").status() == 403
+    expect anonymous().post("/join", "ann", :text).status() == 403
+    expect not can_sign_in("ann")
+  })
+}
