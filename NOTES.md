@@ -1,8 +1,9 @@
 # Notes
 
 ## Open questions about the spec
-- **Who may join?** Anyone who can reach the server may, so a stranger can fill its memory by making
-  many accounts. The alternative is joining by invitation.
+- **Should guesses at the club's code be limited?** Every wrong code gets 403, however many are sent,
+  so a stranger can guess as fast as the server answers. The alternative is 429 for an address after
+  some wrong codes, which would also hold up anyone who shares that address.
 
 ## Rules that must always hold
 1. At my latitude, an object with a given declination is exactly one of rising and setting,
@@ -18,6 +19,7 @@
 7. My account is never deleted without my password.
 8. No request raises the number of objects in my lists to more than 50,000, even when several arrive
    at once.
+9. Where the club has set a code, nobody gets an account without it.
 
 ## Other rules
 - A night runs from one transit of the Sun to the next. Its date is that of the site's mean noon,
@@ -50,6 +52,9 @@
 - A member may have 1,000 sites and 100 lists of 10,000 objects. A name is one line of up to 200
   bytes, and an elevation is from -500 m to 9,000 m. A list's JSON may take 8 MiB, which is enough
   for any list unless most of its names' bytes are sent as six-byte escapes.
+- The club's code is checked before anything else about a sign-up, so a refusal doesn't show whether
+  the name is taken. Its case and its spaces count. One that isn't text, or is in a body that can't
+  be read, counts as missing. It's never in a reply, the log or the data.
 - A write that would break rule 8 gets 409, and a replaced list counts at its new size only. A member
   whose older lists hold more than 50,000 objects keeps them, and may do anything that doesn't raise
   their total.

@@ -13,6 +13,11 @@ object that never sets or never rises is labeled so. A plan comes as a web page,
 It listens on `HOST` and `PORT` (127.0.0.1:8080), and keeps its data in the folder `DATA` (data/).
 Behind a TLS proxy, set `STET_BEHIND_PROXY=https`, and `HOSTS` to the names that it answers to.
 
+**Set `JOIN_CODE` on any server that others can reach.** `POST /join` then needs the same text in a
+field `code`, and gets 403 without it. If it isn't set, anyone may join. A code of under 12
+characters, even an empty one, stops the server at startup. Guesses aren't limited, so choose a long
+random one. Members need no code to sign in, so you can change it at a restart.
+
 Join, register a site and a list, and ask for a plan:
 
     api() { path=$1; shift; curl -s -b cookies -c cookies "127.0.0.1:8080$path" "$@"; }

@@ -1,9 +1,12 @@
 // Signing up, logging in and leaving.
+import error
+import settings
 import server/account
 import server/http { Anyone, NoLimit, Request, Response, SignedIn }
 import server/members
 import server/verbs { Verbs }
 import ./browser
+import ./join_code { JoinCode }
 import ./state { database, State }
 
 pub fn add_routes(edit router: http.Router<Text>) {
@@ -19,8 +22,16 @@ pub fn add_routes(edit router: http.Router<Text>) {
   members.on_removed(edit router, database, State.remove_member)
 }
 
-// server/members limits these two itself.
+// server/members limits sign-ups and logins itself. It doesn't count a wrong code.
 fn join(_: Anyone<NoLimit>, request: Request) -> Response {
+  claim before members.sign_up_by_name(_, _) { last JoinCode.admits returned true }
+
+  // This comes first, or the sign-up would tell a stranger which names are taken.
+  sent = account.text_if_sent(request, "code") catch _ { none }  // An unreadable code is no code.
+  if not settings.Given<JoinCode>.get().admits(sent) {
+    fail error.forbidden("You need the club's code to join.", code: "bad_code")
+  }
+
   members.sign_up_by_name(request, database)
 }
 

@@ -14,6 +14,7 @@ import server/saved_state
 import ./access
 import ./accounts
 import ./browser
+import ./join_code
 import ./lists
 import ./planner { Planner }
 import ./plans
@@ -27,6 +28,12 @@ claim never uses private_rows.read_as except [access.viewer_for, access.writer_f
 
 // Nothing else uses a cache, so nothing else could keep a plan after its site is edited.
 claim never uses cached.Store except [plans.agenda_for]
+
+// An account is only made by the route that checks the club's code.
+claim never uses members.sign_up_by_name except [accounts.join]
+claim never uses members.sign_up except [accounts.join]
+claim never uses members.sign_up_and_log_in except [accounts.join]
+claim never uses members.add_account except [accounts.join]
 
 // An account is only removed by the library's call that checks the password, with no time in which
 // it isn't asked for.
@@ -46,11 +53,13 @@ fn sign_in(request: http.SignInRequest) -> auth.SignIn<Text> {
   members.identify_caller(request, database.members())
 }
 
-// HOSTS lists the names that the server answers to, and DATA is the folder for its data.
+// HOSTS lists the names that the server answers to, DATA is the folder for its data, and JOIN_CODE
+// is what a new member has to send.
 fn main() {
   system.private_file_modes()  // so that this machine's other users can't read what it saves
   host = settings.host("HOST") else "127.0.0.1"
   port = settings.port("PORT") else 8080
+  club_code = join_code.from_settings()
 
   http_config = http.Config {
     max_body: 65_536,
@@ -63,7 +72,8 @@ fn main() {
   // Check the settings first, since opening the data may upgrade it, and that can't be undone.
   http_config.validate(host)
   with saved_state.Store = database.open(store_options),
-      settings.Given = settings.give(cached.new(Planner {})) {
+      settings.Given = settings.give(cached.new(Planner {})),
+      settings.Given = settings.give(club_code) {
     // Up to four cores serve requests. They share what's provided above, and each has its own
     // copy of anything that's created inside this call.
     cores.each(config.core_count(port), _ => {
