@@ -34,9 +34,12 @@ claim never uses members.sign_up_by_name except [accounts.join]
 claim never uses members.sign_up except [accounts.join]
 claim never uses members.sign_up_and_log_in except [accounts.join]
 claim never uses members.add_account except [accounts.join]
+claim never uses members.sign_up_as_guest
+claim never uses members.sign_up_with_identity
+claim never uses members.add_admin_from_env
+claim never uses members.add_admin_from_env_with
 
-// An account is only removed by the library's call that checks the password, with no time in which
-// it isn't asked for.
+// An account is only removed by the route for leaving, which always has its password checked.
 claim never uses members.remove_account except [accounts.leave]
 claim before members.delete_account(password_grace: grace) { grace == 0s }
 
