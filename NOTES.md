@@ -4,6 +4,11 @@
 - **Should guesses at the club's code be limited?** Every wrong code gets 403, however many are sent,
   so a stranger can guess as fast as the server answers. The alternative is 429 for an address after
   some wrong codes, which would also hold up anyone who shares that address.
+- **Should the replies that are kept for retries have a smaller limit?** A write with an
+  `idempotency-key` header has its reply kept for a day, up to 100,000 for each member, after which a
+  new key gets 429. That can take about 100 MB, where a member's lists take about 14 MB. Whoever has
+  the club's code may also make any number of accounts. So a member could still fill a small server
+  on purpose. The alternative is fewer keys, and a limit on members.
 
 ## Rules that must always hold
 1. At my latitude, an object with a given declination is exactly one of rising and setting,

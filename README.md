@@ -36,7 +36,7 @@ Or open http://127.0.0.1:8080/ in a browser, sign in, and choose the plan there.
 | `POST /join`, `/login`, `/logout` | Accounts. A session is a cookie |
 | `DELETE /me` | Deletes your account, sites and lists. It gets 403 without your `password` |
 | `GET`, `POST /sites` and `GET`, `PATCH`, `DELETE /sites/:id` | Your sites |
-| `GET`, `POST /lists` and `GET`, `PUT`, `DELETE /lists/:id` | Your lists of objects |
+| `GET`, `POST /lists` and `GET`, `PUT`, `DELETE /lists/:id` | Your lists, which hold up to 50,000 objects in all |
 | `GET /plan?site=ID&list=ID&night=DATE` | The plan for the night that begins on that date, as a page |
 | `GET /plan.csv?…` | The same, as a sheet to print |
 | `GET /plan.json?…` | The same, as JSON, with times in UTC |
@@ -103,9 +103,17 @@ Each proof is about calls that return, and takes Stet's libraries at their word.
 - The change that removes a member's rows leaves none of their sites or lists. That it runs when
   they leave is only tested.
 
+**Joining and leaving**
+- Only `POST /join` uses server/members' calls that make an account, and it signs someone up only
+  after the check of the code has passed. Where there's a code, that check passes just for the same
+  text. Reading the code from the setting and from the request is only tested.
+- Only `DELETE /me` uses the call that removes an account, and it always has the library ask for the
+  password. That the library then refuses a wrong or missing one is only tested.
+
 ## What's checked as it runs
-- Every write is refused if it goes over a quota. The proved rules on who may change a row, and on
-  revisions, are checked at every write too.
+- Every write is refused if it goes over the quota of sites or of lists, or raises the objects in a
+  member's lists to more than 50,000. The proved rules on who may change a row, and on revisions,
+  are checked at every write too.
 - A plan that's read from the cache is checked against the rules on windows.
 
 ## What's only tested
@@ -121,4 +129,8 @@ Besides what's named above:
   requests that race with an edit, and that a browser is told to keep no copy.
 - That members can't learn of each other's rows by any route, and that an acknowledged write
   survives a crash.
+- That a refused sign-up doesn't show whether the name is taken, that the club's code isn't sent,
+  logged or saved, and that a short one stops the server before it touches the data.
+- The limit on objects: with lists that arrive at once, on data that's already over it, and that a
+  member who reaches it leaves a server of 256 MB room for another's plan of 10,000 objects.
 - The longest list, through the built server, and that naming a member's lists doesn't copy them.
