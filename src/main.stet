@@ -31,9 +31,9 @@ claim never uses cached.Store except [plans.agenda_for]
 
 // An account is only made by the route that checks the club's code.
 claim never uses members.sign_up_by_name except [accounts.join]
-claim never uses members.sign_up except [accounts.join]
-claim never uses members.sign_up_and_log_in except [accounts.join]
-claim never uses members.add_account except [accounts.join]
+claim never uses members.sign_up except [members.sign_up_by_name]
+claim never uses members.sign_up_and_log_in except [members.sign_up_by_name]
+claim never uses members.add_account except [members.sign_up_by_name]
 claim never uses members.sign_up_as_guest
 claim never uses members.sign_up_with_identity
 claim never uses members.add_admin_from_env
