@@ -1,14 +1,7 @@
 # Notes
 
 ## Open questions about the spec
-- **Should guesses at the club's code be limited?** Every wrong code gets 403, however many are sent,
-  so a stranger can guess as fast as the server answers. The alternative is 429 for an address after
-  some wrong codes, which would also hold up anyone who shares that address.
-- **Should the replies that are kept for retries have a smaller limit?** A write with an
-  `idempotency-key` header has its reply kept for a day, up to 100,000 for each member, after which a
-  new key gets 429. That can take about 100 MB, where a member's lists take about 14 MB. Whoever has
-  the club's code may also make any number of accounts. So a member could still fill a small server
-  on purpose. The alternative is fewer keys, and a limit on members.
+None.
 
 ## Rules that must always hold
 1. At my latitude, an object with a given declination is exactly one of rising and setting,
@@ -25,6 +18,11 @@
 8. No request raises the number of objects in my lists to more than 50,000, even when several arrive
    at once.
 9. Where the club has set a code, nobody gets an account without it.
+10. An object's Moon-free windows lie inside its viewing windows, in order, and never overlap.
+11. I'm never told that an object is Moon-free while a Moon that bothers it is up, and no other part
+    of its viewing windows is left out.
+12. Once I've changed a site's `max_moon_percent` or an object's `min_moon_distance`, I never get a
+    plan made with the old one.
 
 ## Other rules
 - A night runs from one transit of the Sun to the next. Its date is that of the site's mean noon,
@@ -44,7 +42,19 @@
 - The rise, transit and set are those of the pass whose transit is nearest the middle of the night,
   even if they're in daylight. A window may belong to the pass before or after it.
 - A circumpolar object has a transit, at its highest. One that never rises has no times at all.
-- A minimum altitude is 0° to 90°, as the eye sees it, and is the same all round. The Moon is ignored.
+- A minimum altitude is 0° to 90°, as the eye sees it, and is the same all round.
+- The Moon is up while its upper edge, seen from the site, is above the horizon that's 34′ down,
+  whatever the minimum altitude. Every rise and set from noon to noon is listed, except that a graze
+  of under a minute may be missed. One in the very second of noon belongs to the night that's ending.
+- The moonless darkness is every stretch of the darkness when the Moon is down, whatever the limits.
+- The percent lit, whether it's waxing, and each object's distance from the Moon's center are taken
+  halfway from noon to noon, even if it's down then. The numbers are rounded to whole ones.
+- That distance is as seen from the site, without refraction. The percent and the waxing are as seen
+  from the Earth's center, as in an almanac, and an eclipse doesn't change them.
+- A site's `max_moon_percent` is a whole number from 0 to 100, and is 0 if it's left out. An object's
+  `min_moon_distance` is one from 0 to 180, and if it's left out or null, the object has none.
+- The Moon bothers an object for the whole night, unless its percent is at most the site's limit, or
+  the object has a limit and its distance is at least that. The rounded numbers are compared.
 - The page and the sheet round to the nearest minute on the site's clocks. If those change by part
   of a minute in the night, as some did until 1972, the later times show seconds. The sheet is CSV.
 - No window is dropped or merged by that rounding. So a very short one may start and end in the same
@@ -60,6 +70,10 @@
 - The club's code is checked before anything else about a sign-up, so a refusal doesn't show whether
   the name is taken. Its case and its spaces count. One that isn't text, or is in a body that can't
   be read, counts as missing. It's never in a reply, the log or the data.
+- Guesses at the club's code aren't limited. Every wrong one gets 403.
+- Those who have the code are trusted, so they may make any number of accounts. The reply to a write
+  with an `idempotency-key` is kept for a day, up to 100,000 for each member, after which a new key
+  gets 429.
 - A write that would break rule 8 gets 409, and a replaced list counts at its new size only. A member
   whose older lists hold more than 50,000 objects keeps them, and may do anything that doesn't raise
   their total.
