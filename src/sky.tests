@@ -33,3 +33,13 @@ test "the pole of 2000 has drifted 0.557 degrees by 2100" {
   pole = Direction { right_ascension: 0.0, declination: 90.0 }
   expect is_within(0.001, pole.precessed_to(utc("2100-01-01T12:00:00Z")).declination, 89.443)
 }
+
+test "the distance from Arcturus to Spica matches example 17.a" {
+  arcturus = Direction { right_ascension: 213.9154, declination: 19.1825 }
+  spica = Direction { right_ascension: 201.2983, declination: -11.1614 }
+  expect is_within(0.0001, arcturus.distance_to(spica), 32.7930)
+
+  opposite = Direction { right_ascension: 21.2983, declination: 11.1614 }
+  expect is_within(1e-9, spica.distance_to(spica), 0.0)
+  expect is_within(1e-9, spica.distance_to(opposite), 180.0)
+}
