@@ -4,9 +4,15 @@ import ./name { Name }
 
 pub type RightAscension = F64 where 0.0 <= it < 24.0
 pub type Declination = F64 where -90.0 <= it <= 90.0
+pub type MoonDistance = Int where 0 <= it <= 180  // in degrees
 
 // The coordinates are for the epoch J2000, as in today's catalogs.
-pub data CatalogObject is Json { name: Name, ra_hours: RightAscension, dec_degrees: Declination }
+pub data CatalogObject is Json {
+  name: Name,
+  ra_hours: RightAscension,
+  dec_degrees: Declination,
+  min_moon_distance: MoonDistance? = none,  // A Moon that's at least this far off does it no harm.
+}
 
 // There's room for the whole New General Catalogue.
 pub type Objects = List<CatalogObject> where it.size <= 10_000, "must have at most 10,000 objects"

@@ -1,6 +1,6 @@
 import tasks
 import server/scenarios { kill, start }
-import ./scenes { add_list, list_of, showpieces, sign_up, with_server }
+import ./scenes { add_list, list_of, showpieces, sign_up, with_moon_distance, with_server }
 
 with scenarios
 
@@ -78,5 +78,29 @@ test "of four lists that arrive at once, only the one that fits is kept" {
       simulate(only: [], () => tasks.map_index(4, _ => ann.post("/lists", longest).status()))
     expect statuses.sorted() == [201, 409, 409, 409]
     expect ann.get("/lists").int_at("lists.size") == 5
+  })
+}
+
+test "an object's limit on the Moon is a whole number from 0 to 180, or else it has none" {
+  with_server(() => {
+    ann = sign_up("ann")
+    id = add_list(ann, with_moon_distance(showpieces, "M42", "null"))
+    path = "/lists/{id}"
+    for bad in ["-1", "181", "30.5", `"30"`, "true"] {
+      list = with_moon_distance(showpieces, "M81", bad)
+      for refused in [ann.post("/lists", list), ann.put(path, list)] {
+        expect refused.status() == 400
+        expect refused.text_at("field") == "objects[1].min_moon_distance"
+      }
+    }
+
+    expect ann.get("/lists").int_at("lists.size") == 1
+    expect ann.get(path).body == `{"id":"` + id + `",` + showpieces[1..]
+
+    limited = with_moon_distance(with_moon_distance(showpieces, "M42", "0"), "M81", "180")
+    expect ann.put(path, limited).status() == 200
+    kill()
+    start([])
+    expect ann.get(path).body == `{"id":"` + id + `",` + limited[1..]
   })
 }

@@ -69,7 +69,8 @@ test "nobody else can tell that Ann has a site or a list" with scenarios {
   set_time_limit(5m)
   two_worlds.run(with_server, worlds => {
     (ann, bo) = (sign_up("ann"), sign_up("bo"))
-    _ = add_site_and_list(bo)
+    list = add_site_and_list(bo).text_at("id")
+    _ = bo.put("/lists/{list}", `{"name":"ann","objects":[]}`)  // The test can't make this one up.
     _ = worlds.secretly(owner: ann, outsiders: [bo, anonymous()], () => add_site_and_list(ann))
   })
 }

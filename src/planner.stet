@@ -51,6 +51,7 @@ pub fn question_for(
     longitude: site.longitude,
     elevation: site.elevation,
     min_altitude: site.min_altitude,
+    max_moon_percent: site.max_moon_percent,
   })
 
   PlanQuestion {

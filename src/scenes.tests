@@ -22,6 +22,11 @@ pub const greenwich = `{"name":"Greenwich","latitude":51.4769,"longitude":-0.000
 pub const low_trees = greenwich.replace(`"min_altitude":20`, `"min_altitude":10`)
 pub const north_pole = greenwich.replace("51.4769", "90")
 
+// Greenwich, with this JSON as its `max_moon_percent`.
+pub fn with_moon_limit(limit: Str) -> Text {
+  greenwich.replace("}", `,"max_moon_percent":` + limit + "}")
+}
+
 // Returns the new site's id.
 pub fn add_site(member: TestClient, site: Str = greenwich) -> Text {
   member.post("/sites", site).text_at("id")
@@ -36,6 +41,13 @@ pub const showpieces = `{"name":"Showpieces","objects":[`
 // On 10 December, M13 sinks behind Greenwich's low trees, and is back before dawn.
 pub const hercules =
   `{"name":"Hercules","objects":[{"name":"M13","ra_hours":16.6949,"dec_degrees":36.4613}]}`
+
+// The list, with this JSON as the `min_moon_distance` of the object that has this name.
+pub fn with_moon_distance(list: Str, name: Str, limit: Str) -> Text {
+  start = list.find_bytes(`"name":"` + name) else panic("that object is listed")
+  close = start + list[start..].find_or_end('}')
+  list[..close] + `,"min_moon_distance":` + limit + list[close..]
+}
 
 pub fn list_of(size: Size, name: Str = "Survey") -> Text {
   objects = List.filled(size, `{"name":"M42","ra_hours":5,"dec_degrees":-5}`)

@@ -8,6 +8,7 @@ pub type Latitude = F64 where -90.0 <= it <= 90.0      // in degrees north
 pub type Longitude = F64 where -180.0 <= it <= 180.0   // in degrees east
 pub type Elevation = F64 where -500.0 <= it <= 9000.0  // in meters, from the Dead Sea to Everest
 pub type MinAltitude = F64 where 0.0 <= it <= 90.0     // in degrees above the horizon
+pub type PercentLit = Int where 0 <= it <= 100         // of the Moon's disc
 
 pub type ZoneName = Text
   where tzdata.load(it) is not none, "must be a time zone such as Europe/London"
@@ -19,14 +20,16 @@ pub data Site is Json {
   elevation: Elevation,
   min_altitude: MinAltitude,
   time_zone: ZoneName = "UTC",
+  max_moon_percent: PercentLit = 0,  // A Moon that's no fuller than this does no harm.
 }
 
-// A site's position and minimum altitude, which decide what can be seen from it.
+// A site's position and limits, which decide what can be seen from it.
 pub data Viewpoint is Json {
   latitude: Latitude,
   longitude: Longitude,
   elevation: Elevation,
   min_altitude: MinAltitude,
+  max_moon_percent: PercentLit = 0,
 }
 
 pub fn Site.viewpoint(self) -> Viewpoint {
@@ -35,6 +38,7 @@ pub fn Site.viewpoint(self) -> Viewpoint {
     longitude: @longitude,
     elevation: @elevation,
     min_altitude: @min_altitude,
+    max_moon_percent: @max_moon_percent,
   }
 }
 

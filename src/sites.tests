@@ -1,6 +1,6 @@
 import tasks
 import server/scenarios { anonymous, kill, start, stored_rows }
-import ./scenes { add_site, greenwich, sign_up, with_server }
+import ./scenes { add_site, greenwich, sign_up, with_moon_limit, with_server }
 
 with scenarios
 
@@ -11,7 +11,7 @@ test "a member registers a site, and it survives a crash" {
     ann = sign_up("ann")
     created = ann.post("/sites", greenwich)
     expect created.status() == 201
-    expect created.body == `{"id":"` + created.text_at("id") + `",` + greenwich[1..]
+    expect created.body == `{"id":"` + created.text_at("id") + `",` + with_moon_limit("0")[1..]
 
     kill()
     start([])
@@ -74,5 +74,31 @@ test "when two requests delete the same site, only one succeeds" {
     expect statuses.has(204) and statuses.has(404)
     expect ann.get(path).status() == 404
     expect ann.patch(path, `{"latitude":10}`).status() == 404
+  })
+}
+
+test "a site's limit on the Moon is a whole number from 0 to 100, and anything else changes nothing" {
+  with_server(() => {
+    ann = sign_up("ann")
+    path = "/sites/{add_site(ann, with_moon_limit("41"))}"
+    before = ann.get("/sites").body
+    for bad in ["-1", "101", "12.5", `"10"`, "null", "true"] {
+      for refused in [
+        ann.post("/sites", with_moon_limit(bad)),
+        ann.patch(path, `{"name":"Park","max_moon_percent":` + bad + "}"),
+      ] {
+        expect refused.status() == 400 and refused.text_at("field") == "max_moon_percent"
+      }
+    }
+
+    expect ann.get("/sites").body == before
+    for limit in [0, 100] {
+      created = "/sites/{add_site(ann, with_moon_limit("{limit}"))}"
+      expect ann.patch(path, `{"max_moon_percent":` + "{limit}}").status() == 200
+
+      kill()
+      start([])
+      expect [path, created].all(site => ann.get(site).int_at("max_moon_percent") == limit)
+    }
   })
 }

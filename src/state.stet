@@ -92,5 +92,6 @@ fn discards_old_plans(earlier: SavedSite, later: SavedSite) -> Bool {
       and later.site.latitude == earlier.site.latitude
       and later.site.longitude == earlier.site.longitude
       and later.site.elevation == earlier.site.elevation
-      and later.site.min_altitude == earlier.site.min_altitude)
+      and later.site.min_altitude == earlier.site.min_altitude
+      and later.site.max_moon_percent == earlier.site.max_moon_percent)
 }

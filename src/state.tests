@@ -134,6 +134,7 @@ test "moving a site discards its cached plans" {
     Site { ..site, longitude: 1.0 },
     Site { ..site, elevation: 1.0 },
     Site { ..site, min_altitude: 1.0 },
+    Site { ..site, max_moon_percent: 1 },
   ] {
     expect may_save(moved, 6) and not may_save(moved, 5)
   }
