@@ -11,6 +11,8 @@ pub type NightDate = time.Date where 1900 <= it.year <= 2200, "must be in the ye
 // It includes its start, but not its end.
 pub data Span is Json { start: Instant, end: Instant } where start < end
 
+pub fn Span.middle(self) -> Instant { (@start + @end) / 2 }
+
 const day = 86_400
 const seconds_per_degree = 240.0  // how fast the Sun crosses the sky
 

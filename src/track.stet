@@ -35,7 +35,7 @@ pub fn track_of(
 ) -> Track {
   claim result.latitude == angle_of(latitude)
 
-  midnight = (night.start + night.end) / 2
+  midnight = night.middle()
   in_catalog = Direction {
     right_ascension: object.ra_hours * 15.0,
     declination: object.dec_degrees,
