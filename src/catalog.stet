@@ -1,6 +1,7 @@
 // The objects that a member wants to observe.
 import json { Json }
 import ./name { Name }
+import ./sky { Direction, Instant }
 
 pub type RightAscension = F64 where 0.0 <= it < 24.0
 pub type Declination = F64 where -90.0 <= it <= 90.0
@@ -12,6 +13,10 @@ pub data CatalogObject is Json {
   ra_hours: RightAscension,
   dec_degrees: Declination,
   min_moon_distance: MoonDistance? = none,  // A Moon that's at least this far off does it no harm.
+}
+
+pub fn CatalogObject.direction_at(self, at: Instant) -> Direction {
+  Direction { right_ascension: @ra_hours * 15.0, declination: @dec_degrees }.precessed_to(at)
 }
 
 // There's room for the whole New General Catalogue.

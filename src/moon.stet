@@ -1,9 +1,10 @@
-// A night's Moon at a site: when it's up, and how full it is.
+// A night's Moon at a site: when it's up, how full it is, and which objects it bothers.
 import json { Json }
+import ./catalog { MoonDistance }
 import ./lunar
 import ./night { Span }
 import ./site { PercentLit, Viewpoint }
-import ./sky { Instant }
+import ./sky { Direction, Instant }
 import ./track
 
 // `down` reaches a second past the night, so a rise or a set right at noon isn't lost between two.
@@ -53,4 +54,19 @@ pub fn Moon.rises(self, night: Span) -> List<Instant> {
 
 pub fn Moon.sets(self, night: Span) -> List<Instant> {
   @down.map(stretch => stretch.start).filter(at => at > night.start)
+}
+
+pub fn rounded_distance(center: Direction, object: Direction) -> MoonDistance {
+  center.distance_to(object).round().to_int(0, 180) else panic("it's at most half a turn")
+}
+
+// This goes by the rounded numbers that a member is shown, so a sheet never contradicts itself.
+pub fn Moon.bothers(
+  self,
+  max_percent: PercentLit,
+  distance: MoonDistance,
+  min_distance: MoonDistance?,
+) -> Bool {
+  if @percent_lit <= max_percent { return false }
+  distance < (min_distance else return true)
 }

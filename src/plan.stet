@@ -1,18 +1,28 @@
-// A night's plan: its darkness, and what each object on a list does.
+// A night's plan: its darkness, its Moon, and what each object on a list does.
 import json { Json }
-import ./catalog { CatalogObject }
+import ./catalog { CatalogObject, MoonDistance }
+import ./lunar
+import ./moon { Moon }
 import ./night { Span }
-import ./site { Viewpoint }
+import ./site { PercentLit, Viewpoint }
 import ./sky { Instant }
 import ./track { Angle, Course, Track, horizon }
 import ./windows { covers, is_up }
 
-pub data Sighting is Json { object: CatalogObject, course: Course, windows: List<Span> }
+pub data Sighting is Json {
+  object: CatalogObject,
+  course: Course,
+  windows: List<Span>,
+  moon_distance: MoonDistance,
+  moon_free_windows: List<Span>,
+}
 
 // The claims also hold of a plan that's read back from JSON, since its reader tests them.
 pub type Plan {
   pub readonly night: Span,
   pub readonly darkness: Span?,
+  pub readonly moon: Moon,
+  pub readonly moonless: List<Span>,
   pub readonly sightings: List<Sighting>,
 }
   claim if @darkness is some(dark) { @night.start <= dark.start and dark.end <= @night.end }
@@ -60,15 +70,29 @@ pub fn plan_for(viewpoint: Viewpoint, night_span: Span, objects: [CatalogObject]
 
   darkness = night.darkness_in(night_span, viewpoint.latitude, viewpoint.longitude)
   usable = windows.lowest_usable_altitude(viewpoint.min_altitude, viewpoint.elevation)
+  tonight = moon.moon_for(viewpoint, night_span)
+  moon_center = lunar.seen_from(viewpoint, night_span.middle()).center
   sightings = objects.map(object => {
     path = track.track_of(object, viewpoint.latitude, viewpoint.longitude, night_span)
-    sighting_of(object, path, usable, darkness)
+    distance = moon.rounded_distance(moon_center, object.direction_at(night_span.middle()))
+    sighting_of(object, path, usable, darkness, tonight, distance, viewpoint.max_moon_percent)
   })
 
-  Plan { night: night_span, darkness, sightings }
+  var moonless = List<Span>()
+  if darkness is some(dark) { moonless = windows.overlaps([dark], tonight.down) }
+
+  Plan { night: night_span, darkness, moon: tonight, moonless, sightings }
 }
 
-fn sighting_of(object: CatalogObject, path: Track, usable: Angle, darkness: Span?) -> Sighting {
+fn sighting_of(
+  object: CatalogObject,
+  path: Track,
+  usable: Angle,
+  darkness: Span?,
+  tonight: Moon,
+  moon_distance: MoonDistance,
+  max_moon_percent: PercentLit,
+) -> Sighting {
   require usable >= horizon
   claim identical(result.object, object) and path.has_class_of(result.course)
   claim result.course == path.course()
@@ -80,7 +104,9 @@ fn sighting_of(object: CatalogObject, path: Track, usable: Angle, darkness: Span
     found = windows.windows_in(dark, path.transit, path.half_arc_above(usable))
   }
 
-  Sighting { object, course: path.course(), windows: found }
+  is_bothered = tonight.bothers(max_moon_percent, moon_distance, object.min_moon_distance)
+  moon_free_windows = if is_bothered { windows.overlaps(found, tonight.down) } else { found }
+  Sighting { object, course: path.course(), windows: found, moon_distance, moon_free_windows }
 }
 
 // There's no dusk if it never gets dark, or if it's already dark at noon.

@@ -1,6 +1,8 @@
 import time
 import zone { Zone }
-import ./model { DrawnDay, DrawnHours, DrawnLatitude, DrawnLongitude, date, hundredths, tolerance }
+import ./model {
+  DrawnDay, DrawnHours, DrawnLatitude, DrawnLongitude, date, hundredths, moon_tolerance, tolerance,
+}
 
 const m42 = CatalogObject { name: "M42", ra_hours: 5.5881, dec_degrees: -5.3911 }
 const m13 = CatalogObject { name: "M13", ra_hours: 16.6949, dec_degrees: 36.4613 }
@@ -104,4 +106,63 @@ test "that holds all over the sky, from the equator to the poles" {
       })
     }
   }
+}
+
+fn is_in(spans: [Span], at: Instant) -> Bool { spans.any(span => span.start <= at < span.end) }
+
+// Each limit is drawn around the number that it's compared with, so that ties are common.
+type DrawnMargin = Int where -1 <= it <= 1
+
+test "an object is Moon-free just when it's in view and the model has no Moon up that bothers it" (
+  day_number: DrawnDay,
+  north: DrawnLatitude,
+  east: DrawnLongitude,
+  hours: DrawnHours,
+  degrees: DrawnLatitude,
+  percent_margin: DrawnMargin,
+  distance_margin: DrawnMargin?,
+) {
+  (latitude, longitude) = (hundredths(north), hundredths(east))
+  (ra_hours, dec_degrees) = (hundredths(hours), hundredths(degrees))
+  (night_date, viewpoint) =
+    (time.Date.from_day_number(day_number), viewpoint_at(latitude, longitude, 0.0))
+  object = CatalogObject { name: "x", ra_hours, dec_degrees }
+  plain = plan_on(night_date, viewpoint, [object])
+  (percent, distance) = (plain.moon.percent_lit, plain.sightings[0].moon_distance)
+  middle = (plain.night.start + plain.night.end) / 2
+  modeled = model.moon_distance(ra_hours, dec_degrees, latitude, longitude, middle)
+  expect (F64(distance) - modeled).abs() < 0.5 + moon_tolerance
+
+  max_moon_percent = (percent + percent_margin).clamp(0, 100)
+  min_moon_distance = distance_margin.map(margin => MoonDistance((distance + margin).clamp(0, 180)))
+  plan = plan_on(night_date, Viewpoint { ..viewpoint, max_moon_percent }, [
+    CatalogObject { ..object, min_moon_distance },
+  ])
+
+  Sighting { windows: viewing, moon_free_windows: free, .. } = plan.sightings[0]
+  expect viewing == plain.sightings[0].windows and plan.moonless == plain.moonless
+
+  is_harmless =
+    percent <= max_moon_percent or (min_moon_distance is some(limit) and distance >= limit)
+  var times =
+    (free + plan.moonless).flat_map(span => [span.start - 1, span.start, span.end - 1, span.end])
+  for at in plan.night.start..plan.night.end by 300 { times.push(at) }
+  for at in times {
+    clearance = model.moon_clearance(latitude, longitude, at)
+    (may_be_down, may_be_up) = (clearance < moon_tolerance, clearance > -moon_tolerance)
+    if is_in(free, at) {
+      expect is_in(viewing, at) and (is_harmless or may_be_down)
+    } else {
+      expect not is_in(viewing, at) or (may_be_up and not is_harmless)
+    }
+
+    is_dark = plan.darkness is some(dark) and dark.start <= at < dark.end
+    expect if is_in(plan.moonless, at) { is_dark and may_be_down } else { not is_dark or may_be_up }
+  }
+}
+
+test "in the polar night, a Moon that rises and sets splits the darkness and a window in two" {
+  plan = plan_on(date("2026-12-16"), viewpoint_at(85.0, 0.0, 20.0), [m13])
+  expect plan.sightings[0].windows == [plan.night]
+  expect plan.moonless.size == 2 and plan.sightings[0].moon_free_windows == plan.moonless
 }

@@ -84,7 +84,7 @@ fn row_of(sighting: Sighting, clock: WallClock) -> List<Text> {
       sighting.windows.map(window => clock.show_span(window)).join(" and ")
     }
 
-  Sighting { object, course, windows } = sighting
+  Sighting { object, course, windows, .. } = sighting
   stretches = windows.map(window => clock.show_span(window))
   [
     object.name,

@@ -55,6 +55,8 @@ test "a window or a gap of a few seconds is still shown" {
     object: CatalogObject { name: "x", ra_hours: 0.0, dec_degrees: 60.0 },
     course: :circumpolar(dusk + 43_000),
     windows: [Span { start: dusk, end: dusk + 10 }, Span { start: dusk + 20, end: dusk + 600 }],
+    moon_distance: 90,
+    moon_free_windows: [],
   }
 
   expect row_of(sighting, WallClock.new(greenwich.clocks(), dusk)).last()

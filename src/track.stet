@@ -36,12 +36,7 @@ pub fn track_of(
   claim result.latitude == angle_of(latitude)
 
   midnight = night.middle()
-  in_catalog = Direction {
-    right_ascension: object.ra_hours * 15.0,
-    declination: object.dec_degrees,
-  }
-
-  tonight = in_catalog.precessed_to(midnight)
+  tonight = object.direction_at(midnight)
   Track {
     latitude: angle_of(latitude),
     declination: angle_of(tonight.declination),

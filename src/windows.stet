@@ -47,3 +47,16 @@ pub fn windows_in(dark: Span, transit: Instant, half_arc: HalfArc) -> List<Span>
 
   windows
 }
+
+// The stretches that are in both lists.
+pub fn overlaps(these: [Span], those: [Span]) -> List<Span> {
+  var shared = List<Span>()
+  for this in these {
+    for that in those {
+      (start, end) = (max(this.start, that.start), min(this.end, that.end))
+      if start < end { shared.push(Span { start, end }) }
+    }
+  }
+
+  shared
+}

@@ -30,3 +30,10 @@ test "the air lifts an object over the trees, and less on a mountain" {
   expect lowest_usable_altitude(0.0, -500.0) == horizon
   expect lowest_usable_altitude(90.0, 0.0) == 90_000_000
 }
+
+test "two lists overlap where both have time, and not where they only touch" {
+  expect overlaps([hours(0, 4), hours(6, 10)], [hours(-2, 1), hours(3, 7)])
+    == [hours(0, 1), hours(3, 4), hours(6, 7)]
+  expect overlaps([hours(2, 4)], [hours(0, 2), hours(4, 6)]).is_empty()
+  expect overlaps([hours(2, 4)], []).is_empty()
+}
