@@ -2,6 +2,7 @@
 import json { Json }
 import time { Timestamp }
 import ./agenda { Agenda }
+import ./moon { Moon }
 import ./night { Span }
 import ./plan { Sighting }
 import ./sky { Instant }
@@ -16,9 +17,19 @@ data ObjectResponse {
   transit: Timestamp?,
   set: Timestamp?,
   windows: List<SpanResponse>,
+  moon_distance: Int,
+  moon_free_windows: List<SpanResponse>,
 }
 
 ObjectResponse is Json { writes_null = true }
+
+data MoonResponse is Json {
+  percent_lit: Int,
+  waxing: Bool,
+  up_at_noon: Bool,
+  rises: List<Timestamp>,
+  sets: List<Timestamp>,
+}
 
 pub data PlanResponse {
   site: Text,
@@ -27,6 +38,8 @@ pub data PlanResponse {
   dusk: Timestamp?,
   dawn: Timestamp?,
   darkness: SpanResponse?,
+  moon: MoonResponse,
+  moonless: List<SpanResponse>,
   objects: List<ObjectResponse>,
 }
 
@@ -106,7 +119,19 @@ pub fn response_for(agenda: Agenda) -> PlanResponse {
     dusk: agenda.plan.dusk().map(timestamp),
     dawn: agenda.plan.dawn().map(timestamp),
     darkness: agenda.plan.darkness.map(span_response),
+    moon: moon_response(agenda.plan.moon, agenda.plan.night),
+    moonless: agenda.plan.moonless.map(span_response),
     objects: agenda.plan.sightings.map(object_response),
+  }
+}
+
+fn moon_response(moon: Moon, night: Span) -> MoonResponse {
+  MoonResponse {
+    percent_lit: moon.percent_lit,
+    waxing: moon.is_waxing,
+    up_at_noon: moon.is_up_at_noon(night),
+    rises: moon.rises(night).map(timestamp),
+    sets: moon.sets(night).map(timestamp),
   }
 }
 
@@ -123,6 +148,8 @@ fn object_response(sighting: Sighting) -> ObjectResponse {
     transit: sighting.course.transit().map(timestamp),
     set: sighting.course.set().map(timestamp),
     windows: sighting.windows.map(span_response),
+    moon_distance: sighting.moon_distance,
+    moon_free_windows: sighting.moon_free_windows.map(span_response),
   }
 }
 

@@ -15,12 +15,24 @@ pub data SentObject is Json {
   transit: Timestamp?,
   set: Timestamp?,
   windows: List<SentSpan>,
+  moon_distance: Int,
+  moon_free_windows: List<SentSpan>,
+}
+
+pub data SentMoon is Json {
+  percent_lit: Int,
+  waxing: Bool,
+  up_at_noon: Bool,
+  rises: List<Timestamp>,
+  sets: List<Timestamp>,
 }
 
 pub data SentPlan is Json {
   dusk: Timestamp?,
   dawn: Timestamp?,
   darkness: SentSpan?,
+  moon: SentMoon,
+  moonless: List<SentSpan>,
   objects: List<SentObject>,
 }
 
@@ -68,9 +80,14 @@ pub fn read_every_form(member: TestClient, query: Str, clocks: Zone) -> SentPlan
   (dusk, dawn) = (printed.fact("Astronomical dusk"), printed.fact("Astronomical dawn"))
   expect is_printed(dusk, sent.dusk, clocks, dusk.starts_with("None: "))
   expect is_printed(dawn, sent.dawn, clocks, dawn.starts_with("None: "))
+  check_moonless(sent.moonless, sent.darkness.map(dark => List.filled(1, dark)) else [], sent.moon)
   expect printed.rows.size == sent.objects.size
   for i, object in sent.objects {
     check_rules(object, sent.darkness)
+    if object.moon_free_windows != object.windows {
+      check_moonless(object.moon_free_windows, object.windows, sent.moon)
+    }
+
     check_row(printed.rows[i], object, clocks)
   }
 
@@ -83,6 +100,26 @@ fn check_rules(object: SentObject, darkness: SentSpan?) {
   for i, window in object.windows {
     expect darkness is some(dark) and dark.start <= window.start < window.end <= dark.end
     expect i == 0 or object.windows[i - 1].end < window.start
+  }
+}
+
+fn SentMoon.is_up(self, at: Timestamp) -> Bool {
+  crossings = (@rises + @sets).count(crossing => crossing <= at)
+  @up_at_noon == (crossings % 2 == 0)
+}
+
+fn is_in(spans: [SentSpan], at: Timestamp) -> Bool {
+  spans.any(span => span.start <= at < span.end)
+}
+
+// `kept` is all of `whole` in which the Moon is down. Nothing changes between the times it tries.
+fn check_moonless(kept: [SentSpan], whole: [SentSpan], moon: SentMoon) {
+  for i, span in kept {
+    expect span.start < span.end and (i == 0 or kept[i - 1].end < span.start)
+  }
+
+  for at in moon.rises + moon.sets + (kept + whole).flat_map(span => [span.start, span.end]) {
+    expect is_in(kept, at) == (is_in(whole, at) and not moon.is_up(at))
   }
 }
 
