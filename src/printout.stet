@@ -13,6 +13,7 @@ pub data Printout {
 
 pub const headings: List<Text> = [
   "Object", "RA (J2000)", "Dec (J2000)", "Class", "Rise", "Transit", "Set", "Viewing windows",
+  "From Moon", "Moon-free windows",
 ]
 
 spec fn tells_of(text: Str, twilight: Instant?, clock: WallClock) -> Bool {
@@ -49,6 +50,14 @@ pub fn printout_of(agenda: Agenda) -> Printout {
       ("Time zone", "{site.time_zone} ({clock.usual_offset.name} unless marked)"),
       ("Astronomical dusk", twilight_text(plan, plan.dusk(), clock, "None: already dark at noon")),
       ("Astronomical dawn", twilight_text(plan, plan.dawn(), clock, "None: still dark at noon")),
+      (
+        "Moon",
+        "{plan.moon.percent_lit}% lit, {if plan.moon.is_waxing { "waxing" } else { "waning" }}",
+      ),
+      ("Moonrise", crossings_text(plan, plan.moon.rises(plan.night), clock)),
+      ("Moonset", crossings_text(plan, plan.moon.sets(plan.night), clock)),
+      ("Moonless darkness", clock.show_spans(plan.moonless)),
+      ("Moon ignored up to", "{site.max_moon_percent}% lit"),
     ],
     rows: plan.sightings.map(sighting => row_of(sighting, clock)),
   }
@@ -57,6 +66,14 @@ pub fn printout_of(agenda: Agenda) -> Printout {
 fn twilight_text(plan: Plan, at: Instant?, clock: WallClock, if_dark: Str) -> Text {
   if plan.darkness is none { return "None: the sky doesn't get dark" }
   clock.show(at else return if_dark)
+}
+
+// `times` is either the Moon's rises or its sets.
+fn crossings_text(plan: Plan, times: [Instant], clock: WallClock) -> Text {
+  Plan { moon, night, .. } = plan
+  if not times.is_empty() { return times.map(at => clock.show(at)).join(" and ") }
+  if not moon.rises(night).is_empty() or not moon.sets(night).is_empty() { return "None" }
+  if moon.is_up_at_noon(night) { "None: up all night" } else { "None: down all night" }
 }
 
 fn row_of(sighting: Sighting, clock: WallClock) -> List<Text> {
@@ -84,8 +101,7 @@ fn row_of(sighting: Sighting, clock: WallClock) -> List<Text> {
       sighting.windows.map(window => clock.show_span(window)).join(" and ")
     }
 
-  Sighting { object, course, windows, .. } = sighting
-  stretches = windows.map(window => clock.show_span(window))
+  Sighting { object, course, windows, moon_distance, moon_free_windows } = sighting
   [
     object.name,
     hours_text(object.ra_hours),
@@ -94,7 +110,9 @@ fn row_of(sighting: Sighting, clock: WallClock) -> List<Text> {
     clock.show_if_any(course.rise()),
     clock.show_if_any(course.transit()),
     clock.show_if_any(course.set()),
-    if stretches.is_empty() { "None" } else { stretches.join(" and ") },
+    clock.show_spans(windows),
+    "{moon_distance}°",
+    clock.show_spans(moon_free_windows),
   ]
 }
 
@@ -161,6 +179,10 @@ fn WallClock.show_span(self, span: Span) -> Text {
   claim result == "{@show(span.start)} to {@show(span.end)}"
 
   "{@show(span.start)} to {@show(span.end)}"
+}
+
+fn WallClock.show_spans(self, spans: [Span]) -> Text {
+  if spans.is_empty() { "None" } else { spans.map(span => @show_span(span)).join(" and ") }
 }
 
 fn WallClock.show_if_any(self, at: Instant?) -> Text { @show(at else return "—") }

@@ -34,19 +34,26 @@ test "a printout gives the night's facts, and leaves out the times that an objec
     "Time zone: Europe/London (GMT unless marked)",
     "Astronomical dusk: Thu 18:11",
     "Astronomical dawn: Fri 06:02",
+    "Moon: 0% lit, waxing",
+    "Moonrise: Fri 08:47",
+    "Moonset: Thu 15:29",
+    "Moonless darkness: Thu 18:11 to Fri 06:02",
+    "Moon ignored up to: 0% lit",
   ]
 
   expect printout.rows.map(row => row.join("|")) == [
-    "M42|05h 35m 17s|05° 23′ S|Rises and sets|Thu 16:52|Thu 22:28|Fri 04:03|Thu 19:16 to Fri 01:39",
-    "M81|09h 55m 33s|69° 04′ N|Circumpolar|—|Fri 02:48|—|Thu 18:11 to Fri 06:02",
-    "47 Tucanae|00h 24m 06s|72° 05′ S|Never rises|—|—|—|None",
+    "M42|05h 35m 17s|05° 23′ S|Rises and sets|Thu 16:52|Thu 22:28|Fri 04:03|Thu 19:16 to Fri 01:39"
+      + "|140°|Thu 19:16 to Fri 01:39",
+    "M81|09h 55m 33s|69° 04′ N|Circumpolar|—|Fri 02:48|—|Thu 18:11 to Fri 06:02"
+      + "|131°|Thu 18:11 to Fri 06:02",
+    "47 Tucanae|00h 24m 06s|72° 05′ S|Never rises|—|—|—|None|62°|None",
   ]
 }
 
 test "a printout lists both of an object's windows, in order" {
   m13 = CatalogObject { name: "M13", ra_hours: 16.6949, dec_degrees: 36.4613 }
   printout = printout_at(Site { ..greenwich, min_altitude: 10.0 }, "2026-12-10", [m13])
-  expect printout.rows[0].last() == "Thu 17:54 to Thu 19:47 and Fri 03:01 to Fri 05:52"
+  expect printout.rows[0][7] == "Thu 17:54 to Thu 19:47 and Fri 03:01 to Fri 05:52"
 }
 
 test "a window or a gap of a few seconds is still shown" {
@@ -59,7 +66,7 @@ test "a window or a gap of a few seconds is still shown" {
     moon_free_windows: [],
   }
 
-  expect row_of(sighting, WallClock.new(greenwich.clocks(), dusk)).last()
+  expect row_of(sighting, WallClock.new(greenwich.clocks(), dusk))[7]
     == "Thu 18:11 to Thu 18:11 and Thu 18:11 to Thu 18:21"
 }
 

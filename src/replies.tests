@@ -81,6 +81,8 @@ pub fn read_every_form(member: TestClient, query: Str, clocks: Zone) -> SentPlan
   expect is_printed(dusk, sent.dusk, clocks, dusk.starts_with("None: "))
   expect is_printed(dawn, sent.dawn, clocks, dawn.starts_with("None: "))
   check_moonless(sent.moonless, sent.darkness.map(dark => List.filled(1, dark)) else [], sent.moon)
+  check_moon(printed, sent.moon, clocks)
+  check_stretches(printed.fact("Moonless darkness"), sent.moonless, clocks)
   expect printed.rows.size == sent.objects.size
   for i, object in sent.objects {
     check_rules(object, sent.darkness)
@@ -124,17 +126,41 @@ fn check_moonless(kept: [SentSpan], whole: [SentSpan], moon: SentMoon) {
 }
 
 fn check_row(row: [Text], object: SentObject, clocks: Zone) {
-  [name, _, _, class, rise, transit, set, windows] = row else panic("a row has eight cells")
+  [name, _, _, class, rise, transit, set, windows, from_moon, moon_free] =
+    row else panic("a row has ten cells")
   expect name == object.name and class.lower_ascii().replace(" ", "_") == object.class
   expect is_printed(rise, object.rise, clocks, rise == "—")
   expect is_printed(transit, object.transit, clocks, transit == "—")
   expect is_printed(set, object.set, clocks, set == "—")
 
-  stretches = windows.split_text(" and ").filter(stretch => stretch != "None")
-  expect stretches.size == object.windows.size
-  for i, window in object.windows {
+  expect from_moon == "{object.moon_distance}°"
+  check_stretches(windows, object.windows, clocks)
+  check_stretches(moon_free, object.moon_free_windows, clocks)
+}
+
+fn check_stretches(text: Str, sent: [SentSpan], clocks: Zone) {
+  stretches = text.split_text(" and ").filter(stretch => stretch != "None")
+  expect stretches.size == sent.size
+  for i, window in sent {
     [start, end] = stretches[i].split_text(" to ").list() else panic("a window has two ends")
     expect is_read_near(start, window.start, clocks) and is_read_near(end, window.end, clocks)
+  }
+}
+
+fn check_moon(printed: Printed, moon: SentMoon, clocks: Zone) {
+  expect printed.fact("Moon")
+    == "{moon.percent_lit}% lit, " + if moon.waxing { "waxing" } else { "waning" }
+  for (text, sent) in [
+    (printed.fact("Moonrise"), moon.rises),
+    (printed.fact("Moonset"), moon.sets),
+  ] {
+    if (moon.rises + moon.sets).is_empty() {
+      expect text == if moon.up_at_noon { "None: up all night" } else { "None: down all night" }
+    } else {
+      times = text.split_text(" and ").filter(time => time != "None")
+      expect times.size == sent.size
+      for i, at in sent { expect is_read_near(times[i], at, clocks) }
+    }
   }
 }
 
