@@ -41,10 +41,21 @@ pub fn read_json(member: TestClient, query: Str) -> SentPlan {
 }
 
 // All that's printed: the title, each fact with its label, and a row for each object.
-data Printed { title: Text, facts: List<(Text, Text)>, rows: List<List<Text>> }
+pub data Printed {
+  title: Text,
+  facts: List<(Text, Text)>,
+  headings: List<Text>,
+  rows: List<List<Text>>,
+}
 
-fn Printed.fact(self, label: Str) -> Text {
+pub fn Printed.fact(self, label: Str) -> Text {
   (@facts.first_where(fact => fact.0 == label) else panic("that fact is printed")).1
+}
+
+// The cell under this heading, in the row of the object that has this name.
+pub fn Printed.cell(self, name: Str, heading: Str) -> Text {
+  row = @rows.first_where(row => row[0] == name) else panic("that object is printed")
+  row[@headings.find_where(text => text == heading) else panic("that column is printed")]
 }
 
 // Each piece of `html` that's between these tags.
@@ -52,13 +63,14 @@ fn between(html: Str, open: Str, close: Str) -> List<Text> {
   html.split_text(open).list()[1..].map(rest => copy rest.cut_text(close).0)
 }
 
-fn read_page(member: TestClient, query: Str) -> Printed {
+pub fn read_page(member: TestClient, query: Str) -> Printed {
   html = member.get("/plan?{query}").body
   rows = between(between(html, "<tbody>", "</tbody>")[0], "<tr>", "</tr>")
   (labels, texts) = (between(html, "<dt>", "</dt>"), between(html, "<dd>", "</dd>"))
   Printed {
     title: between(html, "<h1>", "</h1>")[0],
     facts: List.filled_by(labels.size, i => (labels[i], texts[i].replace("&#39;", "'"))),
+    headings: between(html, "<th scope='col'>", "</th>"),
     rows: rows.map(row => between(row, "<td>", "</td>")),
   }
 }
@@ -69,6 +81,7 @@ fn read_sheet(member: TestClient, query: Str) -> Printed {
   Printed {
     title: rows[0][1],
     facts: rows[1..gap].map(row => (row[0], row[1])),
+    headings: rows[gap + 1],
     rows: rows[gap + 2..],
   }
 }
