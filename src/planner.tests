@@ -1,7 +1,10 @@
 import json
 import tasks
 import server/scenarios { TestClient, checkpoint, kill, start }
-import ./scenes { add_list, add_site, greenwich, plan_query, showpieces, sign_up, with_server }
+import ./scenes {
+  add_list, add_site, greenwich, plan_query, showpieces, sign_up, with_moon_distance,
+  with_moon_limit, with_server,
+}
 
 with scenarios
 
@@ -123,14 +126,51 @@ test "plans that are asked for during an edit don't outlast it" {
   })
 }
 
+test "once either limit on the Moon is changed, no plan has the old one, even after a race" {
+  (form, is_site_limit) = (each(Form.all), each(true, false))
+  with_server(() => {
+    ann = sign_up("ann")
+    (site, list) = (add_site(ann), add_list(ann))
+    query = plan_query(site, list, "2027-01-23")  // The Moon is 97% lit, and up in all of the dark.
+    before = ask(ann, form, query).0
+
+    (new_site, new_list) = if is_site_limit {
+      (with_moon_limit("97"), copy showpieces)
+    } else {
+      (copy greenwich, with_moon_distance(showpieces, "M42", "30"))
+    }
+
+    replies = simulate(only: [], () => tasks.map_index(3, i => {
+      if i == 1 {
+        expect ann.patch("/sites/{site}", new_site).status() == 200
+        expect ann.put("/lists/{list}", new_list).status() == 200
+      }
+
+      ann.get("{form.path}?{query}").body
+    }))
+
+    twin = plan_query(add_site(ann, new_site), add_list(ann, new_list), "2027-01-23")
+    after = ask(ann, form, twin).0
+      .replace(twin, query)
+      .replace(twin.replace("&", "&amp;"), query.replace("&", "&amp;"))
+    expect after != before and replies.all(body => body == before or body == after)
+    expect replies[1] == after and ask(ann, form, query).0 == after
+
+    expect ann.patch("/sites/{site}", with_moon_limit("0")).status() == 200
+    expect ann.put("/lists/{list}", showpieces).status() == 200
+    expect ask(ann, form, query).0 == before
+  })
+}
+
 // Each field has just two values, so that a site often comes back to where it has been.
-table Field    | first: Str            | second: Str      | discards_plans: Bool {
-  latitude     | "51"                  | "-35"            | true
-  longitude    | "-171"                | "-170"           | true
-  elevation    | "0"                   | "4000"           | true
-  min_altitude | "0"                   | "30"             | true
-  name         | `"Garden"`            | `"Park"`         | false
-  time_zone    | `"Pacific/Pago_Pago"` | `"Pacific/Apia"` | false
+table Field        | first: Str            | second: Str      | discards_plans: Bool {
+  latitude         | "51"                  | "-35"            | true
+  longitude        | "-171"                | "-170"           | true
+  elevation        | "0"                   | "4000"           | true
+  min_altitude     | "0"                   | "30"             | true
+  max_moon_percent | "0"                   | "100"            | true
+  name             | `"Garden"`            | `"Park"`         | false
+  time_zone        | `"Pacific/Pago_Pago"` | `"Pacific/Apia"` | false
 }
 
 fn Field.member(self, changed: Set<Field>) -> Text {

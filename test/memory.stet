@@ -67,6 +67,19 @@ fn main() {
   _ = ann.get("/plan?site={site}&list={list}&night=2027-01-07")
   _ = ann.get("/plan.csv?site={site}&list={list}&night=2027-01-07")
   _ = ann.get("/plan.json?site={site}&list={list}&night=2027-01-07")
+
+  // Each has a night of its own, so none is cached, and on each the Moon sets in the dark.
+  for (path, night) in [
+    ("plan", "2027-01-14"),
+    ("plan.csv", "2027-01-15"),
+    ("plan.json", "2027-01-16"),
+  ] {
+    started = Clock.monotonic()
+    _ = ann.get("/{path}?site={site}&list={list}&night={night}")
+    took = Clock.monotonic() - started
+    if took >= 1s { panic("/{path} took {took}") }
+  }
+
   _ = join("bob")
 
   if exec.stop(server, :term, 10s) is not :exited(0) { panic("the server didn't stop cleanly") }

@@ -22,6 +22,7 @@ fn longest_list() -> Text {
       .put("name", "NAME")
       .put("ra_hours", F64(i % 240) / 10.0)
       .put("dec_degrees", F64(i) * 0.018 - 90.0)
+      .put("min_moon_distance", 100 + i % 81)
       .finish()
       .replace(`"NAME"`, name)
   })
@@ -48,20 +49,20 @@ fn main() {
 
   site = api.post_json<Saved>("/sites", greenwich).id
   list = api.post_json<Saved>("/lists", longest_list()).id
-  plan = api.get("/plan.json?site={site}&list={list}&night=2027-01-07").text()
+  plan = api.get("/plan.json?site={site}&list={list}&night=2027-01-14").text()
   if plan.count(`"class"`) != most_objects { panic("the plan is missing objects") }
 
-  page = api.get("/plan?site={site}&list={list}&night=2027-01-07").text()
+  page = api.get("/plan?site={site}&list={list}&night=2027-01-14").text()
   if page.count("<tr><td>") != most_objects { panic("the page is missing objects") }
 
-  sheet = api.get("/plan.csv?site={site}&list={list}&night=2027-01-07").text()
+  sheet = api.get("/plan.csv?site={site}&list={list}&night=2027-01-14").text()
   if sheet.count("é".repeat(100)) != most_objects { panic("the sheet is missing objects") }
 
   // The site and the list are really on the disk, and a fresh plan is the same as the cached one.
-  cached = api.get("/plan.json?site={site}&list={list}&night=2027-01-07").text()
+  cached = api.get("/plan.json?site={site}&list={list}&night=2027-01-14").text()
   _ = exec.stop(server, :kill, 0s)
   server = start()
-  fresh = api.get("/plan.json?site={site}&list={list}&night=2027-01-07").text()
+  fresh = api.get("/plan.json?site={site}&list={list}&night=2027-01-14").text()
   if cached != plan or fresh != plan { panic("the plan has changed") }
 
   if exec.stop(server, :term, 10s) is not :exited(0) { panic("the server didn't stop cleanly") }
