@@ -7,7 +7,7 @@ import ./night { Span }
 import ./site { PercentLit, Viewpoint }
 import ./sky { Instant }
 import ./track { Angle, Course, Track, horizon }
-import ./windows { covers, is_up }
+import ./windows { any_covers, are_apart, are_inside, covers, is_up }
 
 pub data Sighting is Json {
   object: CatalogObject,
@@ -27,6 +27,12 @@ pub type Plan {
 }
   claim if @darkness is some(dark) { @night.start <= dark.start and dark.end <= @night.end }
   claim every sighting in @sightings { sighting.has_sound_windows(@darkness) }
+  claim @moon.fits(@night)
+  claim are_apart(@moonless)
+  claim every stretch in @moonless {
+    @darkness is some(dark) and dark.start <= stretch.start and stretch.end <= dark.end
+  }
+  claim every sighting in @sightings { sighting.has_sound_moon_free_windows() }
 
 pub Plan is Json
 
@@ -49,6 +55,20 @@ spec fn Sighting.has_exact_windows(self, darkness: Span?, transit: Int, half_arc
   }
 }
 
+fn Sighting.has_sound_moon_free_windows(self) -> Bool {
+  are_inside(@moon_free_windows, @windows) and are_apart(@moon_free_windows)
+}
+
+// They cover each second of the viewing windows when the Moon is down or harmless, and no other.
+spec fn Sighting.has_exact_moon_free_windows(self, tonight: Moon, max_moon_percent: Int) -> Bool {
+  is_harmless = tonight.percent_lit <= max_moon_percent
+    or (@object.min_moon_distance is some(limit) and @moon_distance >= limit)
+  every at: Int {
+    any_covers(@moon_free_windows, at)
+      == (any_covers(@windows, at) and (is_harmless or tonight.is_down(at)))
+  }
+}
+
 pub fn plan_for(viewpoint: Viewpoint, night_span: Span, objects: [CatalogObject]) -> Plan {
   claim result.night == night_span and result.sightings.size == objects.size
   claim result.darkness == night.darkness_in(night_span, viewpoint.latitude, viewpoint.longitude)
@@ -66,6 +86,16 @@ pub fn plan_for(viewpoint: Viewpoint, night_span: Span, objects: [CatalogObject]
         its_track.transit,
         its_track.half_arc_above(trees),
       )
+  }
+
+  claim result.moon == moon.moon_for(viewpoint, night_span)
+  claim every at: Int {
+    any_covers(result.moonless, at)
+      == (result.darkness is some(dark) and covers(dark, at) and result.moon.is_down(at))
+  }
+
+  claim every sighting in result.sightings {
+    sighting.has_exact_moon_free_windows(result.moon, viewpoint.max_moon_percent)
   }
 
   darkness = night.darkness_in(night_span, viewpoint.latitude, viewpoint.longitude)
@@ -94,10 +124,13 @@ fn sighting_of(
   max_moon_percent: PercentLit,
 ) -> Sighting {
   require usable >= horizon
+  proved require are_apart(tonight.down)
   claim identical(result.object, object) and path.has_class_of(result.course)
   claim result.course == path.course()
   claim result.has_sound_windows(darkness)
   claim result.has_exact_windows(darkness, path.transit, path.half_arc_above(usable))
+  claim result.has_sound_moon_free_windows()
+  claim result.has_exact_moon_free_windows(tonight, max_moon_percent)
 
   var found = List<Span>()
   if darkness is some(dark) {

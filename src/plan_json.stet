@@ -61,6 +61,14 @@ spec fn SpanResponse.shows(self, span: Span) -> Bool {
   is_time(@start, span.start) and is_time(@end, span.end)
 }
 
+spec fn are_spans(sent: [SpanResponse], spans: [Span]) -> Bool {
+  sent.size == spans.size and every i, span in spans { sent[i].shows(span) }
+}
+
+spec fn are_times(sent: [Timestamp], times: [Instant]) -> Bool {
+  sent.size == times.size and every i, at in times { is_time(sent[i], at) }
+}
+
 // It has the object's class, just the times of that class, and each window in its place.
 spec fn ObjectResponse.shows(self, sighting: Sighting) -> Bool {
   has_course = match sighting.course {
@@ -77,8 +85,9 @@ spec fn ObjectResponse.shows(self, sighting: Sighting) -> Bool {
 
   @name == sighting.object.name
     and has_course
-    and @windows.size == sighting.windows.size
-    and every i, window in sighting.windows { @windows[i].shows(window) }
+    and are_spans(@windows, sighting.windows)
+    and @moon_distance == sighting.moon_distance
+    and are_spans(@moon_free_windows, sighting.moon_free_windows)
 }
 
 spec fn second_of(sent: Timestamp) -> Int { sent.to_parts().0 }
@@ -106,6 +115,12 @@ pub fn response_for(agenda: Agenda) -> PlanResponse {
     result.darkness is none
   }
 
+  claim result.moon.percent_lit == plan.moon.percent_lit
+    and result.moon.waxing == plan.moon.is_waxing
+  claim result.moon.up_at_noon == plan.moon.is_up_at_noon(plan.night)
+  claim are_times(result.moon.rises, plan.moon.rises(plan.night))
+  claim are_times(result.moon.sets, plan.moon.sets(plan.night))
+  claim are_spans(result.moonless, plan.moonless)
   claim result.objects.size == plan.sightings.size
     and every i, sighting in plan.sightings { result.objects[i].shows(sighting) }
   claim if fits_timestamp(plan.night.start) and fits_timestamp(plan.night.end) {

@@ -35,6 +35,10 @@ pub fn printout_of(agenda: Agenda) -> Printout {
     fact.0 == "Astronomical dawn" and tells_of(fact.1, agenda.plan.dawn(), site_clock)
   }
 
+  claim any fact in result.facts {
+    fact.0 == "Moonless darkness" and fact.1 == site_clock.show_spans(agenda.plan.moonless)
+  }
+
   Agenda { site, plan, .. } = agenda
   clock = WallClock.new(site.clocks(), plan.night.start)
   position = "{site.latitude.abs().to_fixed(4)}° {north_or_south(site.latitude)}, "
@@ -99,6 +103,14 @@ fn row_of(sighting: Sighting, clock: WallClock) -> List<Text> {
       "None"
     } else {
       sighting.windows.map(window => clock.show_span(window)).join(" and ")
+    }
+
+  claim result[8] == "{sighting.moon_distance}°"
+  claim result[9]
+    == if sighting.moon_free_windows.is_empty() {
+      "None"
+    } else {
+      sighting.moon_free_windows.map(window => clock.show_span(window)).join(" and ")
     }
 
   Sighting { object, course, windows, moon_distance, moon_free_windows } = sighting
@@ -197,6 +209,21 @@ pub proof fn rounded_windows_are_sound(plan: Plan, offset: zone.Offset) {
         and rounded(dark.start, offset) <= start <= end <= rounded(dark.end, offset)
         and every j in i + 1..sighting.windows.size {
           end <= rounded(sighting.windows[j].start, offset)
+        }
+    }
+  }
+}
+
+// The same goes for its Moon-free windows, which are still inside its viewing windows.
+pub proof fn rounded_moon_free_windows_are_sound(plan: Plan, offset: zone.Offset) {
+  claim every sighting in plan.sightings {
+    every i, free in sighting.moon_free_windows {
+      (start, end) = (rounded(free.start, offset), rounded(free.end, offset))
+      (any window in sighting.windows {
+        rounded(window.start, offset) <= start <= end <= rounded(window.end, offset)
+      })
+        and every j in i + 1..sighting.moon_free_windows.size {
+          end <= rounded(sighting.moon_free_windows[j].start, offset)
         }
     }
   }
