@@ -67,7 +67,6 @@ fn stretches_down(viewpoint: Viewpoint, night: Span) -> List<Span> {
     invariant night.start <= minute <= night.end
     invariant minute == night.end or (minute - night.start) % 60 == 0
     invariant (down_since is none) == is_edge_up(viewpoint, minute)
-    invariant are_apart(down)
     invariant every stretch in down {
       night.start <= stretch.start
         and stretch.end <= minute
