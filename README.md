@@ -3,7 +3,9 @@
 An HTTP service that tells an observing club what will be up, and when, from each member's site.
 For a site, a list of objects and a night, it gives astronomical dusk and dawn, each object's rise,
 transit and set, and the windows when it's above the site's minimum altitude in a dark sky. An
-object that never sets or never rises is labeled so. A plan comes as a web page, a sheet or JSON.
+object that never sets or never rises is labeled so. It also gives the Moon's phase, rises and sets,
+the moonless darkness, and when each object is free of the Moon. A plan comes as a web page, a sheet
+or JSON.
 
 ## Running it
 
@@ -46,10 +48,30 @@ Latitude is in degrees north, longitude in degrees east, elevation in meters and
 degrees. An object's coordinates are J2000. The page and the sheet show times in the site's
 `time_zone`, which is UTC if it's left out. NOTES.md has the finer rules and the limits.
 
-A plan has one dark stretch. Within 6° of a pole, as the polar night begins or ends, a night can have
-two. The plan has the deeper one, and leaves out the other, in which the Sun is less than 0.02° past
-the limit. At 89° that's minutes, but at 89.95° N, 150° W on 2027-01-28 it's five hours, and the plan
-keeps three.
+A plan has one dark stretch. Within 6° of a pole, as the polar night begins or ends, a night can
+have two. The plan has the deeper one, and leaves out the other, in which the Sun is less than 0.02°
+past the limit. At 89° that's minutes, but at 89.95° N, 150° W on 2027-01-28 it's five hours, and
+the plan keeps three.
+
+## The Moon
+An object's Moon-free windows are its viewing windows, less the time when a Moon that bothers it is
+up. The Moon bothers every object, unless one of two limits says otherwise:
+
+| Field | Of | The Moon doesn't bother | If it's left out |
+|-|-|-|-|
+| `max_moon_percent`, 0 to 100 | A site | Any object, if it's at most this percent lit | 0 |
+| `min_moon_distance`, 0 to 180 | An object | That object, if it's at least this many degrees away | No limit |
+
+The JSON has `moon` (with `percent_lit`, `waxing`, `up_at_noon`, `rises` and `sets`), `moonless`,
+and each object's `moon_distance` and `moon_free_windows`.
+
+The Moon's place is right to about 0.02° today, and to about 0.03° back to 1900. That moves a rise
+or a set by seconds, or by minutes where the Moon skims the horizon. Later years depend on how the
+Earth's spin slows, which the program leaves out. By the usual forecast, the error grows to about
+0.04° in 2100 and 0.08° in 2200, and that forecast is itself uncertain.
+
+Data from before the Moon was added opens with neither limit set. An older release can't read the
+rows that this one saves, so keep a backup if you may go back.
 
 ## What's proved
 Each proof is about calls that return, and takes Stet's libraries at their word.
@@ -73,22 +95,39 @@ Each proof is about calls that return, and takes Stet's libraries at their word.
 - There's a dusk just when the darkness starts after noon, and a dawn just when it ends before the
   next noon.
 
+**The Moon**
+- In every plan, cached or not, an object's Moon-free windows lie inside its viewing windows, and
+  the moonless darkness lies inside the darkness. Their stretches are in order, and never touch.
+- In a computed plan, an object's Moon-free windows cover just the seconds of its viewing windows
+  when the plan's Moon is down or doesn't bother it, by the plan's percent and distance and the two
+  limits. The moonless darkness covers just the dark seconds when that Moon is down. Working out the
+  percent, the waxing and the distance is only tested.
+- The plan's Moon is up or down as the program's formula for its upper edge says, at each of the
+  night's minutes and on both sides of each rise and set. The seconds in between are only tested.
+- The rises and sets are just the seconds when the plan's Moon comes up or goes down, in order.
+
 **What a member is sent**
 - The JSON has the plan's own dusk, dawn and darkness, and each object's class, times and windows,
   in order and to the second. So the rules on windows hold of it too. That's for times in the years
   0 to 9999, and the proof stops at the record that's encoded.
+- It also has the plan's own Moon and moonless darkness, and each object's distance and Moon-free
+  windows, in the same way.
 - The printout that the page and the sheet share has the plan's dusk and dawn, and a row for each
   object with its class, just the times of that class, and every window in order. Spelling a time
   as a weekday and a clock reading, and laying the printout out as HTML or CSV, are only tested.
+- The printout also has the moonless darkness, and each object's distance and every Moon-free window
+  in order. Its other facts about the Moon are only tested.
 - Rounding moves a time by at most 30 seconds. After it, windows are still inside the rounded
-  darkness and in order, and don't overlap, though they may meet or have no length.
+  darkness and in order, and don't overlap, though they may meet or have no length. The same goes
+  for Moon-free windows, inside the rounded viewing windows.
 
 **Editing a site**
-- No route can change a site's position or minimum altitude without raising its revision, and a
-  revision never goes back.
+- No route can change a site's position, minimum altitude or limit on the Moon without raising its
+  revision, and a revision never goes back.
 - The page, the sheet and the JSON each ask the cache about the site and the list as that request
-  found them in the store. The question has the site's id, revision, position and minimum altitude,
-  and the night by its longitude and time zone. Finding when that night begins is only tested.
+  found them in the store. The question has the site's id, revision, position, minimum altitude and
+  limit on the Moon, each object with its own limit, and the night by the site's longitude and time
+  zone. Finding when that night begins is only tested.
 - Two different questions are never written alike, a new answer is the plan for its question, and a
   plan reads back as it was written. That the library's cache only gives an answer for the question
   that it was stored under is only tested.
@@ -121,6 +160,10 @@ Besides what's named above:
 - The astronomy. It's compared with worked examples from Meeus's *Astronomical Algorithms*, and with
   a separate model from pole to pole over the years 1900 to 2200, to 0.05° of altitude. Each window
   is checked to lie between a rise and a set, if the object has those.
+- The Moon's place and phase. They're compared with Meeus's examples, with seven total eclipses of
+  the Sun from 1919 to 2186, and with a separate, rougher model from pole to pole over the years
+  1900 to 2200, to 0.1°. Its rises and sets are compared with that model, and with the club's
+  examples.
 - The text that's sent. The page, the sheet and the JSON are read back and compared, at sites on
   both sides of the date line and below sea level, on nights when the clocks change, and in the
   polar night.
@@ -132,5 +175,7 @@ Besides what's named above:
 - That a refused sign-up doesn't show whether the name is taken, that the club's code isn't sent,
   logged or saved, and that a short one stops the server before it touches the data.
 - The limit on objects: with lists that arrive at once, on data that's already over it, and that a
-  member who reaches it leaves a server of 256 MB room for another's plan of 10,000 objects.
+  member who reaches it leaves a server of 256 MB room for another's plan of 10,000 objects, in
+  under a second.
+- That older data opens with neither limit on the Moon, and that a bad limit changes nothing.
 - The longest list, through the built server, and that naming a member's lists doesn't copy them.
