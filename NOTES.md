@@ -1,7 +1,12 @@
 # Notes
 
 ## Open questions about the spec
-None.
+- May a time to look be one when the object is behind the trees, or has set? The ticket that added it
+  chooses from the darkness without regard to them, which rule 4 forbids. At Greenwich on 2027-01-17
+  it would give Mon 04:05 for M42, which sets at 03:24. Rule 4 is kept. So where the ticket's second
+  isn't in a viewing window, the time is the object's highest second in those windows, even in
+  moonlight (Sun 21:48 here), and an object with no window has none. Would the club rather have "—"
+  than that moonlit time?
 
 ## Rules that must always hold
 1. At my latitude, an object with a given declination is exactly one of rising and setting,
@@ -23,6 +28,7 @@ None.
     of its viewing windows is left out.
 12. Once I've changed a site's `max_moon_percent` or an object's `min_moon_distance`, I never get a
     plan made with the old one.
+13. An object's time to look is always inside that night's darkness.
 
 ## Other rules
 - A night runs from one transit of the Sun to the next. Its date is that of the site's mean noon,
@@ -55,6 +61,11 @@ None.
   `min_moon_distance` is one from 0 to 180, and if it's left out or null, the object has none.
 - The Moon bothers an object for the whole night, unless its percent is at most the site's limit, or
   the object has a limit and its distance is at least that. The rounded numbers are compared.
+- An object's time to look is the second nearest to a transit in its Moon-free windows, or in its
+  viewing windows if it has no Moon-free ones. With neither, it has none. Any transit counts, at
+  86,164 seconds from one to the next, and of two seconds that tie, it's the earlier.
+- A stretch's last second is the one before its end. So a time to look may be a second before dawn or
+  a moonrise, and be printed as the same minute.
 - The page and the sheet round to the nearest minute on the site's clocks. If those change by part
   of a minute in the night, as some did until 1972, the later times show seconds. The sheet is CSV.
 - No window is dropped or merged by that rounding. So a very short one may start and end in the same
