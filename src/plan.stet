@@ -142,6 +142,13 @@ fn sighting_of(
   Sighting { object, course: path.course(), windows: found, moon_distance, moon_free_windows }
 }
 
+// The one time to look at the object: when it's highest, and free of the Moon if it ever is. This
+// chooses from its windows, and not from all of the darkness, so it's never behind the trees.
+pub fn Sighting.look_at(self) -> Instant? {
+  transit = try @course.transit()
+  windows.highest_in(@moon_free_windows, transit) else windows.highest_in(@windows, transit)
+}
+
 // There's no dusk if it never gets dark, or if it's already dark at noon.
 pub fn Plan.dusk(self) -> Instant? {
   claim result

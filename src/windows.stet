@@ -96,3 +96,24 @@ pub fn overlaps(these: [Span], those: [Span]) -> List<Span> {
 
   shared
 }
+
+// The second in `spans` when an object stands highest, or the earliest of those that tie.
+pub fn highest_in(spans: [Span], transit: Instant) -> Instant? {
+  peaks = spans.map(span => highest_of(span, transit))
+  peaks.min_by(at => (seconds_from_transit(transit, at), at))
+}
+
+fn highest_of(span: Span, transit: Instant) -> Instant {
+  next_transit = span.start + (transit - span.start).floor_mod(sidereal_day)
+  if next_transit < span.end { return next_transit }
+
+  // Between two transits, an object sinks and then climbs, so it's highest at one end.
+  (first, last) = (span.start, span.end - 1)
+  if seconds_from_transit(transit, first) <= next_transit - last { first } else { last }
+}
+
+// How far `at` is from the nearest transit, which is whole sidereal days from this one.
+fn seconds_from_transit(transit: Instant, at: Instant) -> Int {
+  since = (at - transit).floor_mod(sidereal_day)
+  min(since, sidereal_day - since)
+}
