@@ -19,6 +19,7 @@ data ObjectResponse {
   windows: List<SpanResponse>,
   moon_distance: Int,
   moon_free_windows: List<SpanResponse>,
+  look_at: Timestamp?,
 }
 
 ObjectResponse is Json { writes_null = true }
@@ -165,6 +166,7 @@ fn object_response(sighting: Sighting) -> ObjectResponse {
     windows: sighting.windows.map(span_response),
     moon_distance: sighting.moon_distance,
     moon_free_windows: sighting.moon_free_windows.map(span_response),
+    look_at: sighting.look_at().map(timestamp),
   }
 }
 

@@ -27,18 +27,19 @@ test "a plan has dusk, dawn, and for each object just the times that its class h
         + `"rise":"2027-01-07T16:51:59Z","transit":"2027-01-07T22:27:35Z","set":"2027-01-08T04:03:11Z",`
         + `"windows":[{"start":"2027-01-07T19:15:56Z","end":"2027-01-08T01:39:14Z"}],`
         + `"moon_distance":140,`
-        + `"moon_free_windows":[{"start":"2027-01-07T19:15:56Z","end":"2027-01-08T01:39:14Z"}]}`
+        + `"moon_free_windows":[{"start":"2027-01-07T19:15:56Z","end":"2027-01-08T01:39:14Z"}],`
+        + `"look_at":"2027-01-07T22:27:35Z"}`
     expect reply.json_at("objects.1")
       == `{"name":"M81","class":"circumpolar",`
         + `"rise":null,"transit":"2027-01-08T02:48:00Z","set":null,"windows":[`
         + darkness
         + `],"moon_distance":131,"moon_free_windows":[`
         + darkness
-        + "]}"
+        + `],"look_at":"2027-01-08T02:48:00Z"}`
     expect reply.json_at("objects.2")
       == `{"name":"47 Tucanae","class":"never_rises",`
         + `"rise":null,"transit":null,"set":null,"windows":[],`
-        + `"moon_distance":62,"moon_free_windows":[]}`
+        + `"moon_distance":62,"moon_free_windows":[],"look_at":null}`
   })
 }
 

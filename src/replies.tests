@@ -17,6 +17,7 @@ pub data SentObject is Json {
   windows: List<SentSpan>,
   moon_distance: Int,
   moon_free_windows: List<SentSpan>,
+  look_at: Timestamp?,
 }
 
 pub data SentMoon is Json {
@@ -115,6 +116,13 @@ fn check_rules(object: SentObject, darkness: SentSpan?) {
   for i, window in object.windows {
     expect darkness is some(dark) and dark.start <= window.start < window.end <= dark.end
     expect i == 0 or object.windows[i - 1].end < window.start
+  }
+
+  expect (object.look_at is none) == object.windows.is_empty()
+  if object.look_at is some(at) {
+    expect darkness is some(dark) and dark.start <= at < dark.end
+    expect is_in(object.windows, at)
+    expect object.moon_free_windows.is_empty() or is_in(object.moon_free_windows, at)
   }
 }
 
