@@ -46,9 +46,9 @@ test "a waxing Moon leaves each object the part of its window after moonset" {
     ).moon.up_at_noon
     expect plan.fact("Moonset") == "Thu 23:56" and plan.fact("Moonrise") == "Fri 10:27"
     expect plan.fact("Moonless darkness") == "Thu 23:56 to Fri 05:59"
-    expect plan.rows[0][7..] == ["Thu 18:48 to Fri 01:12", "74°", "Thu 23:56 to Fri 01:12"]
-    expect plan.rows[1][8..] == ["97°", "Thu 23:56 to Fri 05:59"]
-    expect plan.cell("47 Tuc", "Class") == "Never rises" and plan.rows[3][8..] == ["81°", "None"]
+    expect plan.rows[0][7..10] == ["Thu 18:48 to Fri 01:12", "74°", "Thu 23:56 to Fri 01:12"]
+    expect plan.rows[1][8..10] == ["97°", "Thu 23:56 to Fri 05:59"]
+    expect plan.cell("47 Tuc", "Class") == "Never rises" and plan.rows[3][8..10] == ["81°", "None"]
   })
 }
 

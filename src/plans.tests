@@ -148,26 +148,27 @@ test "a plan's page links to its sheet, in which names can't be formulas" {
       .contains(`attachment; filename="plan-2027-01-07.csv"`)
     expect reply.body.starts_with("\u{feff}")  // Excel needs this mark, which `lines` skips.
     expect reply.body.replace(`"`, "").lines() == [
-      "Plan,Greenwich, night of Thursday 7 January 2027,,,,,,,,",
-      "List,Showpieces,,,,,,,,",
-      "Position,51.4769° N, 0.0005° W,,,,,,,,",
-      "Elevation,46 m,,,,,,,,",
-      "Minimum altitude,20°,,,,,,,,",
-      "Time zone,Europe/London (GMT unless marked),,,,,,,,",
-      "Astronomical dusk,Thu 18:11,,,,,,,,",
-      "Astronomical dawn,Fri 06:02,,,,,,,,",
-      "Moon,0% lit, waxing,,,,,,,,",
-      "Moonrise,Fri 08:47,,,,,,,,",
-      "Moonset,Thu 15:29,,,,,,,,",
-      "Moonless darkness,Thu 18:11 to Fri 06:02,,,,,,,,",
-      "Moon ignored up to,0% lit,,,,,,,,",
-      ",,,,,,,,,",
-      "Object,RA (J2000),Dec (J2000),Class,Rise,Transit,Set,Viewing windows,From Moon,Moon-free windows",
+      "Plan,Greenwich, night of Thursday 7 January 2027,,,,,,,,,",
+      "List,Showpieces,,,,,,,,,",
+      "Position,51.4769° N, 0.0005° W,,,,,,,,,",
+      "Elevation,46 m,,,,,,,,,",
+      "Minimum altitude,20°,,,,,,,,,",
+      "Time zone,Europe/London (GMT unless marked),,,,,,,,,",
+      "Astronomical dusk,Thu 18:11,,,,,,,,,",
+      "Astronomical dawn,Fri 06:02,,,,,,,,,",
+      "Moon,0% lit, waxing,,,,,,,,,",
+      "Moonrise,Fri 08:47,,,,,,,,,",
+      "Moonset,Thu 15:29,,,,,,,,,",
+      "Moonless darkness,Thu 18:11 to Fri 06:02,,,,,,,,,",
+      "Moon ignored up to,0% lit,,,,,,,,,",
+      ",,,,,,,,,,",
+      "Object,RA (J2000),Dec (J2000),Class,Rise,Transit,Set,Viewing windows,From Moon"
+        + ",Moon-free windows,Look at",
       "M42,05h 35m 17s,05° 23′ S,Rises and sets,Thu 16:52,Thu 22:28,Fri 04:03,Thu 19:16 to Fri 01:39"
-        + ",140°,Thu 19:16 to Fri 01:39",
+        + ",140°,Thu 19:16 to Fri 01:39,Thu 22:28",
       "'=1+1,09h 55m 33s,69° 04′ N,Circumpolar,—,Fri 02:48,—,Thu 18:11 to Fri 06:02"
-        + ",131°,Thu 18:11 to Fri 06:02",
-      "47 Tucanae,00h 24m 06s,72° 05′ S,Never rises,—,—,—,None,62°,None",
+        + ",131°,Thu 18:11 to Fri 06:02,Fri 02:48",
+      "47 Tucanae,00h 24m 06s,72° 05′ S,Never rises,—,—,—,None,62°,None,—",
     ]
   })
 }

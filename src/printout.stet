@@ -13,7 +13,7 @@ pub data Printout {
 
 pub const headings: List<Text> = [
   "Object", "RA (J2000)", "Dec (J2000)", "Class", "Rise", "Transit", "Set", "Viewing windows",
-  "From Moon", "Moon-free windows",
+  "From Moon", "Moon-free windows", "Look at",
 ]
 
 spec fn tells_of(text: Str, twilight: Instant?, clock: WallClock) -> Bool {
@@ -125,6 +125,7 @@ fn row_of(sighting: Sighting, clock: WallClock) -> List<Text> {
     clock.show_spans(windows),
     "{moon_distance}°",
     clock.show_spans(moon_free_windows),
+    clock.show_if_any(sighting.look_at()),
   ]
 }
 

@@ -43,10 +43,10 @@ test "a printout gives the night's facts, and leaves out the times that an objec
 
   expect printout.rows.map(row => row.join("|")) == [
     "M42|05h 35m 17s|05° 23′ S|Rises and sets|Thu 16:52|Thu 22:28|Fri 04:03|Thu 19:16 to Fri 01:39"
-      + "|140°|Thu 19:16 to Fri 01:39",
+      + "|140°|Thu 19:16 to Fri 01:39|Thu 22:28",
     "M81|09h 55m 33s|69° 04′ N|Circumpolar|—|Fri 02:48|—|Thu 18:11 to Fri 06:02"
-      + "|131°|Thu 18:11 to Fri 06:02",
-    "47 Tucanae|00h 24m 06s|72° 05′ S|Never rises|—|—|—|None|62°|None",
+      + "|131°|Thu 18:11 to Fri 06:02|Fri 02:48",
+    "47 Tucanae|00h 24m 06s|72° 05′ S|Never rises|—|—|—|None|62°|None|—",
   ]
 }
 

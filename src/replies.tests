@@ -147,12 +147,13 @@ fn check_moonless(kept: [SentSpan], whole: [SentSpan], moon: SentMoon) {
 }
 
 fn check_row(row: [Text], object: SentObject, clocks: Zone) {
-  [name, _, _, class, rise, transit, set, windows, from_moon, moon_free] =
-    row else panic("a row has ten cells")
+  [name, _, _, class, rise, transit, set, windows, from_moon, moon_free, look_at] =
+    row else panic("a row has eleven cells")
   expect name == object.name and class.lower_ascii().replace(" ", "_") == object.class
   expect is_printed(rise, object.rise, clocks, rise == "—")
   expect is_printed(transit, object.transit, clocks, transit == "—")
   expect is_printed(set, object.set, clocks, set == "—")
+  expect is_printed(look_at, object.look_at, clocks, look_at == "—")
 
   expect from_moon == "{object.moon_distance}°"
   check_stretches(windows, object.windows, clocks)

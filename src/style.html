@@ -7,7 +7,7 @@
   dd { margin: 0; }
   table { border-collapse: collapse; width: 100%; font-variant-numeric: tabular-nums; }
   th, td { text-align: left; padding: 0.3rem 0.8rem 0.3rem 0; border-bottom: 1px solid #8886; }
-  td:not(:first-child, :nth-last-child(3), :last-child) { white-space: nowrap; }
+  td:not(:first-child, :nth-child(8), :nth-child(10)) { white-space: nowrap; }
   tr { break-inside: avoid; }
   @page { size: landscape; }
   @media print {
