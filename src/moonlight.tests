@@ -1,39 +1,12 @@
 // The club's own examples of the Moon in a plan, through the server.
-import tzdata
-import server/scenarios { TestClient }
+import server/scenarios
+import ./observers { observer_at }
 import ./replies { Printed }
-import ./scenes {
-  add_list, add_site, favorites, greenwich, plan_query, sign_up, with_moon_distance, with_server,
-}
+import ./scenes { favorites, greenwich, plan_query, siding_spring, with_moon_distance, with_server }
 
 with scenarios
 
-data Observer { member: TestClient, site: Text, list: Text }
-
-fn observer_at(site: Str) -> Observer {
-  member = sign_up("ann")
-  Observer { site: add_site(member, site), list: add_list(member, favorites), member }
-}
-
-fn Observer.edit_site(self, change: Str) {
-  expect @member.patch("/sites/{@site}", change).status() == 200
-}
-
-fn Observer.replace_list(self, list: Str) {
-  expect @member.put("/lists/{@list}", list).status() == 200
-}
-
-// Returns the page, once it's been checked against the sheet and the JSON.
-fn Observer.plan(self, night: Str) -> Printed {
-  zone_name = @member.get("/sites/{@site}").text_at("time_zone")
-  query = plan_query(@site, @list, night)
-  _ = replies.read_every_form(@member, query, tzdata.load(zone_name) else panic("that's a zone"))
-  replies.read_page(@member, query)
-}
-
 fn Printed.moon_free(self, name: Str) -> Text { @cell(name, "Moon-free windows") }
-
-fn Printed.column(self, heading: Str) -> List<Text> { @rows.map(row => @cell(row[0], heading)) }
 
 test "a waxing Moon leaves each object the part of its window after moonset" {
   with_server(() => {
@@ -128,10 +101,7 @@ test "a moonrise after the clocks change is marked, and trees don't put it off" 
 
 test "in Australia, a waning Moon leaves the evening free" {
   with_server(() => {
-    plan = observer_at(
-      `{"name":"Siding Spring","latitude":-31.27,"longitude":149.06,"elevation":1165,`
-        + `"min_altitude":20,"time_zone":"Australia/Sydney"}`
-    ).plan("2027-08-25")
+    plan = observer_at(siding_spring).plan("2027-08-25")
 
     expect plan.fact("Moon") == "45% lit, waning" and plan.fact("Moonrise") == "Thu 01:26"
     expect plan.cell("47 Tuc", "From Moon") == "107°"

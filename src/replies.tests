@@ -59,6 +59,8 @@ pub fn Printed.cell(self, name: Str, heading: Str) -> Text {
   row[@headings.find_where(text => text == heading) else panic("that column is printed")]
 }
 
+pub fn Printed.column(self, heading: Str) -> List<Text> { @rows.map(row => @cell(row[0], heading)) }
+
 // Each piece of `html` that's between these tags.
 fn between(html: Str, open: Str, close: Str) -> List<Text> {
   html.split_text(open).list()[1..].map(rest => copy rest.cut_text(close).0)

@@ -22,6 +22,10 @@ pub const greenwich = `{"name":"Greenwich","latitude":51.4769,"longitude":-0.000
 pub const low_trees = greenwich.replace(`"min_altitude":20`, `"min_altitude":10`)
 pub const north_pole = greenwich.replace("51.4769", "90")
 
+pub const siding_spring =
+  `{"name":"Siding Spring","latitude":-31.27,"longitude":149.06,"elevation":1165,`
+    + `"min_altitude":20,"time_zone":"Australia/Sydney"}`
+
 // Greenwich, with this JSON as its `max_moon_percent`.
 pub fn with_moon_limit(limit: Str) -> Text {
   greenwich.replace("}", `,"max_moon_percent":` + limit + "}")
