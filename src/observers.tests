@@ -1,7 +1,7 @@
 // A member with one site and one list, for the tests of the club's examples.
 import tzdata
 import server/scenarios { TestClient }
-import ./replies { Printed }
+import ./replies { Printed, SentPlan }
 import ./scenes { add_list, add_site, favorites, plan_query, sign_up }
 
 pub data Observer { member: TestClient, site: Text, list: Text }
@@ -25,4 +25,8 @@ pub fn Observer.plan(self, night: Str) -> Printed {
   query = plan_query(@site, @list, night)
   _ = replies.read_every_form(@member, query, tzdata.load(zone_name) else panic("that's a zone"))
   replies.read_page(@member, query)
+}
+
+pub fn Observer.sent(self, night: Str) -> SentPlan {
+  replies.read_json(@member, plan_query(@site, @list, night))
 }
