@@ -7,7 +7,7 @@ import ./night { Span }
 import ./site { PercentLit, Viewpoint }
 import ./sky { Instant }
 import ./track { Angle, Course, Track, horizon }
-import ./windows { any_covers, are_apart, are_inside, covers, is_up }
+import ./windows { any_covers, are_apart, are_inside, covers, is_highest_in, is_up }
 
 pub data Sighting is Json {
   object: CatalogObject,
@@ -145,8 +145,72 @@ fn sighting_of(
 // The one time to look at the object: when it's highest, and free of the Moon if it ever is. This
 // chooses from its windows, and not from all of the darkness, so it's never behind the trees.
 pub fn Sighting.look_at(self) -> Instant? {
+  claim if @has_sound_moon_free_windows() {
+    (result is none) == (@course is :never_rises or @windows.is_empty())
+  }
+
+  claim if result is some(best) {
+    @course.transit() is some(listed)
+      and if @moon_free_windows.is_empty() {
+        is_highest_in(@windows, listed, best)
+      } else {
+        is_highest_in(@moon_free_windows, listed, best)
+      }
+  }
+
   transit = try @course.transit()
   windows.highest_in(@moon_free_windows, transit) else windows.highest_in(@windows, transit)
+}
+
+// In any plan, even one from the cache, nobody is sent to look in twilight or outside a window.
+pub proof fn times_to_look_are_in_view(plan: Plan, i: Size) {
+  require i < plan.sightings.size
+
+  spec sighting = plan.sightings[i]
+  claim (sighting.look_at() is none) == sighting.windows.is_empty()
+  claim if sighting.look_at() is some(at) {
+    plan.darkness is some(dark) and covers(dark, at) and any_covers(sighting.windows, at)
+  }
+}
+
+// This is the club's rule in its own terms, which say nothing of windows or trees.
+spec fn Plan.is_highest_in_the_dark(self, is_bothered: Bool, transit: Int, at: Int) -> Bool {
+  if is_bothered and not @moonless.is_empty() {
+    is_highest_in(@moonless, transit, at)
+  } else {
+    @darkness is some(dark) and is_highest_in([dark], transit, at)
+  }
+}
+
+// Whenever the second that the club's rule picks is in a viewing window, it's the time to look.
+pub proof fn times_to_look_follow_the_rule(
+  viewpoint: Viewpoint,
+  night_span: Span,
+  objects: [CatalogObject],
+  plan: Plan,
+  i: Size,
+  at: Instant,
+) {
+  require identical(plan, plan_for(viewpoint, night_span, objects)) and i < plan.sightings.size
+
+  spec sighting = plan.sightings[i]
+  spec is_bothered = plan.moon.percent_lit > viewpoint.max_moon_percent
+    and not (sighting.object.min_moon_distance is some(limit) and sighting.moon_distance >= limit)
+  claim if sighting.course.transit() is some(transit)
+      and plan.is_highest_in_the_dark(is_bothered, transit, at)
+      and any_covers(sighting.windows, at) {
+    sighting.look_at() == at
+  }
+
+  prove every second: Int {
+    any_covers(sighting.moon_free_windows, second)
+      == (any_covers(sighting.windows, second)
+        and (not is_bothered or any_covers(plan.moonless, second)))
+  }
+
+  prove if sighting.moon_free_windows.first() is some(free) {
+    any_covers(sighting.moon_free_windows, free.start)
+  }
 }
 
 // There's no dusk if it never gets dark, or if it's already dark at noon.

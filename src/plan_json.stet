@@ -124,6 +124,10 @@ pub fn response_for(agenda: Agenda) -> PlanResponse {
   claim are_spans(result.moonless, plan.moonless)
   claim result.objects.size == plan.sightings.size
     and every i, sighting in plan.sightings { result.objects[i].shows(sighting) }
+  claim every i, sighting in plan.sightings {
+    is_time_if_any(result.objects[i].look_at, sighting.look_at())
+  }
+
   claim if fits_timestamp(plan.night.start) and fits_timestamp(plan.night.end) {
     every object in result.objects { object.has_sound_windows(result.darkness) }
   }
@@ -153,6 +157,7 @@ fn moon_response(moon: Moon, night: Span) -> MoonResponse {
 
 fn object_response(sighting: Sighting) -> ObjectResponse {
   claim result.shows(sighting)
+  claim is_time_if_any(result.look_at, sighting.look_at())
   claim result.class == sighting.course.class()
   claim (result.rise is not none) == (result.class is :rises_and_sets)
   claim (result.set is not none) == (result.class is :rises_and_sets)

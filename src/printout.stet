@@ -113,6 +113,8 @@ fn row_of(sighting: Sighting, clock: WallClock) -> List<Text> {
       sighting.moon_free_windows.map(window => clock.show_span(window)).join(" and ")
     }
 
+  claim result[10] == if sighting.look_at() is some(at) { clock.show(at) } else { "—" }
+
   Sighting { object, course, windows, moon_distance, moon_free_windows } = sighting
   [
     object.name,

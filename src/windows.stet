@@ -97,13 +97,36 @@ pub fn overlaps(these: [Span], those: [Span]) -> List<Span> {
   shared
 }
 
+// The seconds back to the last transit or on to the next, whichever are fewer.
+pub spec fn from_transit(transit: Int, at: Int) -> Int {
+  min((at - transit).floor_mod(86_164), (transit - at).floor_mod(86_164))
+}
+
+// `best` is nearer to a transit than `other`, or is as near and no later.
+pub spec fn is_preferred(transit: Int, best: Int, other: Int) -> Bool {
+  from_transit(transit, best) < from_transit(transit, other)
+    or (from_transit(transit, best) == from_transit(transit, other) and best <= other)
+}
+
+pub spec fn is_highest_in(spans: [Span], transit: Int, best: Int) -> Bool {
+  any_covers(spans, best) and every at: Int {
+    if any_covers(spans, at) { is_preferred(transit, best, at) }
+  }
+}
+
 // The second in `spans` when an object stands highest, or the earliest of those that tie.
 pub fn highest_in(spans: [Span], transit: Instant) -> Instant? {
+  claim if result is some(best) { is_highest_in(spans, transit, best) } else { spans.is_empty() }
+
   peaks = spans.map(span => highest_of(span, transit))
   peaks.min_by(at => (seconds_from_transit(transit, at), at))
 }
 
 fn highest_of(span: Span, transit: Instant) -> Instant {
+  claim covers(span, result) and every at: Int {
+    if covers(span, at) { is_preferred(transit, result, at) }
+  }
+
   next_transit = span.start + (transit - span.start).floor_mod(sidereal_day)
   if next_transit < span.end { return next_transit }
 
@@ -114,6 +137,8 @@ fn highest_of(span: Span, transit: Instant) -> Instant {
 
 // How far `at` is from the nearest transit, which is whole sidereal days from this one.
 fn seconds_from_transit(transit: Instant, at: Instant) -> Int {
+  claim result == from_transit(transit, at)
+
   since = (at - transit).floor_mod(sidereal_day)
   min(since, sidereal_day - since)
 }
