@@ -76,6 +76,7 @@ pub fn darkness_in(night: Span, latitude: Latitude, longitude: Longitude) -> Spa
 
   var lowest = night.start, lowest_altitude = F64.infinity()
   for at in night.start..night.end by 60 {
+    // Either the Sun is down at `lowest`, or it hasn't been down at any minute so far.
     invariant if lowest_altitude < twilight_limit { is_sun_down(latitude, longitude, lowest) }
     invariant if lowest_altitude >= twilight_limit {
       every earlier in night.start..at by 60 { not is_sun_down(latitude, longitude, earlier) }
