@@ -51,6 +51,7 @@ fn main() {
   list = api.post_json<Saved>("/lists", longest_list()).id
   plan = api.get("/plan.json?site={site}&list={list}&night=2027-01-14").text()
   if plan.count(`"class"`) != most_objects { panic("the plan is missing objects") }
+  if plan.count(`"look_at":"`) != plan.count(`"windows":[{`) { panic("a time to look is missing") }
 
   page = api.get("/plan?site={site}&list={list}&night=2027-01-14").text()
   if page.count("<tr><td>") != most_objects { panic("the page is missing objects") }
