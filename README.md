@@ -4,8 +4,8 @@ An HTTP service that tells an observing club what will be up, and when, from eac
 For a site, a list of objects and a night, it gives astronomical dusk and dawn, each object's rise,
 transit and set, and the windows when it's above the site's minimum altitude in a dark sky. An
 object that never sets or never rises is labeled so. It also gives the Moon's phase, rises and sets,
-the moonless darkness, and when each object is free of the Moon. A plan comes as a web page, a sheet
-or JSON.
+the moonless darkness, when each object is free of the Moon, and one time to look at it. A plan comes
+as a web page, a sheet or JSON.
 
 ## Running it
 
@@ -73,6 +73,16 @@ Earth's spin slows, which the program leaves out. By the usual forecast, the err
 Data from before the Moon was added opens with neither limit set. An older release can't read the
 rows that this one saves, so keep a backup if you may go back.
 
+## The time to look
+An object's time to look is the second of the darkness when it stands highest, which is the one
+nearest to any of its transits. If the Moon bothers it, that's chosen from the moonless darkness, if
+the night has any. Of two seconds that tie, it's the earlier. It's the last column of the page and
+the sheet, "Look at", and each object's `look_at` in the JSON.
+
+It's never a time when the object is behind your trees. One that only clears them in moonlight gets
+its highest moonlit second, and its Moon-free windows say "None". One with no viewing window has "—"
+and null, as when it never rises or the night doesn't get dark.
+
 ## What's proved
 Each proof is about calls that return, and takes Stet's libraries at their word.
 
@@ -106,17 +116,27 @@ Each proof is about calls that return, and takes Stet's libraries at their word.
   night's minutes and on both sides of each rise and set. The seconds in between are only tested.
 - The rises and sets are just the seconds when the plan's Moon comes up or goes down, in order.
 
+**The time to look**
+- In every plan, cached or not, an object has a time to look just when it has a viewing window. The
+  time is inside one of those windows, and so inside the darkness.
+- It's the second nearest to a transit in the object's Moon-free windows, or in its viewing windows
+  if it has no Moon-free ones, and the earliest of any that tie. That the object stands highest then
+  is only tested.
+- In a computed plan, take the second nearest to a transit in the darkness, or in the moonless
+  darkness if there is any and the Moon bothers the object. Whenever that's in a viewing window,
+  it's the time to look.
+
 **What a member is sent**
 - The JSON has the plan's own dusk, dawn and darkness, and each object's class, times and windows,
   in order and to the second. So the rules on windows hold of it too. That's for times in the years
   0 to 9999, and the proof stops at the record that's encoded.
-- It also has the plan's own Moon and moonless darkness, and each object's distance and Moon-free
-  windows, in the same way.
+- It also has the plan's own Moon and moonless darkness, and each object's distance, Moon-free
+  windows and time to look, in the same way.
 - The printout that the page and the sheet share has the plan's dusk and dawn, and a row for each
   object with its class, just the times of that class, and every window in order. Spelling a time
   as a weekday and a clock reading, and laying the printout out as HTML or CSV, are only tested.
-- The printout also has the moonless darkness, and each object's distance and every Moon-free window
-  in order. Its other facts about the Moon are only tested.
+- The printout also has the moonless darkness, and each object's distance, every Moon-free window in
+  order, and its time to look. Its other facts about the Moon are only tested.
 - Rounding moves a time by at most 30 seconds. After it, windows are still inside the rounded
   darkness and in order, and don't overlap, though they may meet or have no length. The same goes
   for Moon-free windows, inside the rounded viewing windows.
@@ -164,6 +184,8 @@ Besides what's named above:
   the Sun from 1919 to 2186, and with a separate, rougher model from pole to pole over the years
   1900 to 2200, to 0.1°. Its rises and sets are compared with that model, and with the club's
   examples.
+- That a time to look agrees with the club's examples, and that the separate model has the object
+  above the trees in a dark sky then.
 - The text that's sent. The page, the sheet and the JSON are read back and compared, at sites on
   both sides of the date line and below sea level, on nights when the clocks change, and in the
   polar night.
