@@ -86,32 +86,33 @@ and null, as when it never rises or the night doesn't get dark.
 ## What's proved
 Each proof is about calls that return, and takes Stet's libraries at their word.
 
+The astronomy itself is only tested: where the Sun, the Moon and each object are, when a night
+begins and ends, when an object rises, transits, sets and clears the trees, how full the Moon is,
+and how far it is from each object. The proofs start from the program's own figures for those.
+
 **The plan**
-- For the site's latitude and its declination on the night, each object in a computed plan is
-  exactly one of rising and setting, circumpolar or never rising, by the textbook's conditions for a
-  horizon 34′ down. Only the first kind has rise and set times. Working out that declination from
-  the catalog's, and turning degrees into whole millionths, are only tested.
+- In a computed plan, each object is exactly one of rising and setting, circumpolar or never rising.
+  That goes by the site's latitude and the object's declination on the night, for a horizon 34′
+  down. Only the first kind has rise and set times.
 - In every plan, cached or not, each window lies inside the darkness, and the darkness inside the
   night. An object's windows are in order and never touch, and one that never rises has none.
 - In a computed plan, an object's windows cover just the seconds when it's dark and the object is
-  above that site's trees. Working out its transit, and how long it stays above the trees once the
-  air has lifted it, is only tested.
-- By the program's formula for the Sun, it's over 18° down in the first and last seconds of the
-  darkness, and isn't in the night's seconds just outside it. A night only has no darkness if the
-  Sun is never that low at any of its minutes. That it stays down in between is only tested. So is
-  that there's no other dark stretch, which holds only up to 84° of latitude (see above).
-- The step that allows for the date line puts a noon on the date that was asked for, by the offset
-  that it's given. Finding that offset, the noon and the Sun's transit is only tested.
+  above that site's trees.
+- The Sun is over 18° down in the first and last seconds of the darkness, and isn't in the night's
+  seconds just outside it. That it stays down in between is only tested. So is that there's no other
+  dark stretch, which holds only up to 84° of latitude (see above).
+- A night only has no darkness if the Sun isn't that low at any of its minutes.
 - There's a dusk just when the darkness starts after noon, and a dawn just when it ends before the
   next noon.
+- A plan is for the date that you asked for, on either side of the date line. Only the step that
+  moves a noon to that date is proved, and the rest is tested.
 
 **The Moon**
 - In every plan, cached or not, an object's Moon-free windows lie inside its viewing windows, and
   the moonless darkness lies inside the darkness. Their stretches are in order, and never touch.
 - In a computed plan, an object's Moon-free windows cover just the seconds of its viewing windows
-  when the plan's Moon is down or doesn't bother it, by the plan's percent and distance and the two
-  limits. The moonless darkness covers just the dark seconds when that Moon is down. Working out the
-  percent, the waxing and the distance is only tested.
+  when the Moon is down or doesn't bother it. The moonless darkness covers just the dark seconds
+  when the Moon is down.
 - The plan's Moon is up or down as the program's formula for its upper edge says, at each of the
   night's minutes and on both sides of each rise and set. The seconds in between are only tested.
 - The rises and sets are just the seconds when the plan's Moon comes up or goes down, in order.
@@ -119,24 +120,21 @@ Each proof is about calls that return, and takes Stet's libraries at their word.
 **The time to look**
 - In every plan, cached or not, an object has a time to look just when it has a viewing window. The
   time is inside one of those windows, and so inside the darkness.
-- It's the second nearest to a transit in the object's Moon-free windows, or in its viewing windows
-  if it has no Moon-free ones, and the earliest of any that tie. That the object stands highest then
-  is only tested.
-- In a computed plan, take the second nearest to a transit in the darkness, or in the moonless
-  darkness if there is any and the Moon bothers the object. Whenever that's in a viewing window,
-  it's the time to look.
+- Of all the seconds in the object's Moon-free windows, it's the nearest to a transit, and the
+  earliest of any that tie. If there are no Moon-free windows, the viewing windows are used instead.
+  That the object stands highest then is only tested.
+- In a computed plan, it's the second that the first paragraph of "The time to look" describes,
+  whenever the object is above the trees at that second.
 
 **What a member is sent**
-- The JSON has the plan's own dusk, dawn and darkness, and each object's class, times and windows,
-  in order and to the second. So the rules on windows hold of it too. That's for times in the years
-  0 to 9999, and the proof stops at the record that's encoded.
-- It also has the plan's own Moon and moonless darkness, and each object's distance, Moon-free
-  windows and time to look, in the same way.
-- The printout that the page and the sheet share has the plan's dusk and dawn, and a row for each
-  object with its class, just the times of that class, and every window in order. Spelling a time
-  as a weekday and a clock reading, and laying the printout out as HTML or CSV, are only tested.
-- The printout also has the moonless darkness, and each object's distance, every Moon-free window in
-  order, and its time to look. Its other facts about the Moon are only tested.
+- The JSON has the plan's own dusk, dawn, darkness, Moon and moonless darkness. It has each object's
+  class, times, windows, distance from the Moon, Moon-free windows and time to look, in order and to
+  the second. So the rules on windows hold of it too.
+- The printout that the page and the sheet share has the plan's dusk, dawn and moonless darkness,
+  and a row for each object with all that the JSON has for it. Its other facts, such as the
+  moonrise, are only tested.
+- Those proofs stop short of the text that's sent. Putting a time on the site's clocks, and writing
+  the HTML, the CSV and the JSON, are only tested.
 - Rounding moves a time by at most 30 seconds. After it, windows are still inside the rounded
   darkness and in order, and don't overlap, though they may meet or have no length. The same goes
   for Moon-free windows, inside the rounded viewing windows.
@@ -144,15 +142,13 @@ Each proof is about calls that return, and takes Stet's libraries at their word.
 **Editing a site**
 - No route can change a site's position, minimum altitude or limit on the Moon without raising its
   revision, and a revision never goes back.
-- The page, the sheet and the JSON each ask the cache about the site and the list as that request
-  found them in the store. The question has the site's id, revision, position, minimum altitude and
-  limit on the Moon, each object with its own limit, and the night by the site's longitude and time
-  zone. Finding when that night begins is only tested.
-- Two different questions are never written alike, a new answer is the plan for its question, and a
-  plan reads back as it was written. That the library's cache only gives an answer for the question
-  that it was stored under is only tested.
-- Each of the three passes the cache's answer to the code that lays out its reply, and sends what
-  that returns. No other code uses server/cached's store.
+- The page, the sheet and the JSON each look up a plan by the site and the list as they're stored at
+  that request. The cache's key has the site's id, revision, position, minimum altitude and limit on
+  the Moon, each object with its own limit, and the night. If any of those differs, so does the key.
+- What's cached is the plan for its key, and it reads back as it was written. That the library's
+  cache never gives another key's plan is only tested.
+- Each request hands the plan that it looked up to the code that lays out its reply, and sends what
+  that returns. No other code uses the cache.
 
 **Privacy,** taking sign-in on trust
 - A stored site or list can only be opened for its owner, who always finds it under its id.
@@ -166,8 +162,9 @@ Each proof is about calls that return, and takes Stet's libraries at their word.
 - Only `POST /join` uses server/members' calls that make an account, and it signs someone up only
   after the check of the code has passed. Where there's a code, that check passes just for the same
   text. Reading the code from the setting and from the request is only tested.
-- Only `DELETE /me` uses the call that removes an account, and it always has the library ask for the
-  password. That the library then refuses a wrong or missing one is only tested.
+- Your account is never deleted without your password, but only part of that is proved: no route but
+  `DELETE /me` removes an account, and having just signed in never stands in for the password. That
+  `DELETE /me` always checks the password, and refuses a wrong or missing one, is only tested.
 
 ## What's checked as it runs
 - Every write is refused if it goes over the quota of sites or of lists, or raises the objects in a
