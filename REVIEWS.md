@@ -1,5 +1,42 @@
 # Reviews
 
+## 2027-01-07, of cc9de7e
+A second review of the same code, looking where the one below didn't. I found no new bug. Its bug on
+the sheet is still there (`Dec 1` has no apostrophe), and I didn't try its four gaps again.
+
+### Two things for the owner to know, which I don't count as bugs
+- **Stop the server before you replace its data.** I moved the data folder aside while it ran, and
+  put a copy in its place. The next new site got 201, but wasn't in the copy after a restart. The
+  next 29 got 503. When I replaced only the journal, every write got 503.
+- **`/healthz` says `ok` while no write can be saved,** as in both of those cases. README.md only
+  promises "whether the server is up", so a monitor that goes by it won't notice.
+
+### What I tried
+- Every night of 2028 in a row, at 17 sites from 89° N to the South Pole, some with clocks half a day
+  from the Sun. No two nights' darkness overlapped, and it agreed with a model of my own at each
+  quarter of an hour, to 0.03°. The Moon's rises and sets took turns, within a night and across noon.
+- Data from a real build of b252d11, before the Moon, which I killed. Sessions and a repeated key
+  carried over, and 36 plans kept all their old fields. That build then refused the newer data, and
+  left it whole.
+- That a deleted site, or a leaver's, is gone from the journal's files after a day, on an idle server
+  and on one that's killed every hour. This was on a simulated clock and disk.
+- A limit on file size, standing in for a full disk. Writes got 507, plans and deleting still worked,
+  and a restart lost nothing. I also reached the data through a link.
+- That the cache is really used. A plan of up to 10,000 objects was computed once for repeats, and
+  once for eight callers at a time, even at 256 MB.
+- Leaving while seven other connections write, a cookie after signing out, two members with the same
+  key, and a stranger who repeats the key of a sign-up or a sign-in.
+- Forms from another origin, odd names and passwords in the form, the settings for a TLS proxy, and
+  ways round the club's code. Guesses at a password are slowed, and didn't shut its owner out.
+- The limits of 600 plans, 1,000 sites, 100 lists and 100,000 keys. At 256 MB, the second member to
+  use that many keys got 507 after about 65,000. Another's long plan, writes and sign-in still worked.
+- Odd time zones, clocks that change at midnight or by half an hour, longitudes of ±180°, negative
+  zero, objects at the celestial pole, an empty list, invisible characters in names, and README.md's
+  example as it's written.
+
+Not tried: a real browser or spreadsheet, since this machine has neither. The program keeps Havana on
+summer time through the winter of 2026–27. I took that for a newer rule, and couldn't check it.
+
 ## 2027-01-07, of bdacac0
 One small bug, on the sheet. I found no wrong time, stale plan, lost data or leak between members.
 
