@@ -1,12 +1,7 @@
 # Notes
 
 ## Open questions about the spec
-- May a time to look be one when the object is behind the trees, or has set? The ticket that added it
-  chooses from the darkness without regard to them, which rule 4 forbids. At Greenwich on 2027-01-17
-  it would give Mon 04:05 for M42, which sets at 03:24. Rule 4 is kept. So where the ticket's second
-  isn't in a viewing window, the time is the object's highest second in those windows, even in
-  moonlight (Sun 21:48 here), and an object with no window has none. Would the club rather have "—"
-  than that moonlit time?
+None.
 
 ## Rules that must always hold
 1. At my latitude, an object with a given declination is exactly one of rising and setting,
