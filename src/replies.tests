@@ -78,7 +78,7 @@ pub fn read_page(member: TestClient, query: Str) -> Printed {
   }
 }
 
-fn read_sheet(member: TestClient, query: Str) -> Printed {
+pub fn read_sheet(member: TestClient, query: Str) -> Printed {
   rows = csv.rows(member.get("/plan.csv?{query}").body, ',')
   gap = rows.find_where(row => row[0].is_empty()) else panic("a blank row ends the facts")
   Printed {
