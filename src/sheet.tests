@@ -73,3 +73,109 @@ test "the page, the JSON and the stored list add no apostrophe to a name" with s
     }
   })
 }
+
+// The cells of the sheet for a list and an object that both have this name.
+fn sheet_with(name: Str) -> List<List<Text>> {
+  shown = Printout { title: "Home", facts: [("List", name)], rows: [[name, "22h 54m 00s"]] }
+  var sheet = sheet_of(shown)
+  csv.rows(sheet.take_text(), ',')
+}
+
+// A name that isn't a date has just the marks that csv gives to words. A date has those too, and
+// exactly one in front.
+fn check_marks(name: Str, is_date: Bool) {
+  var words = csv.Writer.for_people(',', [:words])
+  words.write_row([name, ""])
+  var cell = csv.rows(words.take_text(), ',')[0][0]
+  if is_date { cell = "'{cell.trim_prefix("'")}" }
+
+  blanks = List.filled(9, Text(""))
+  expect sheet_with(name) == [
+    ["Plan", "Home"] + blanks,
+    ["List", cell] + blanks,
+    ["", ""] + blanks,
+    headings,
+    [cell, "22h 54m 00s"],
+  ]
+}
+
+const months: List<Text> = [
+  "january", "february", "march", "april", "may", "june", "july", "august", "september", "october",
+  "november", "december", "jan", "feb", "mar", "apr", "jun", "jul", "aug", "sep", "sept", "oct",
+  "nov", "dec",
+]
+
+// No run of these and the months spells a month.
+const other_words: List<Text> = ["Markarian", "ar", "Juli", "Mai", "März", "x", "+", "=", "'", "٣"]
+
+type Digit = Int where 0 <= it <= 9
+type Filler = digit(Digit) | space | hyphen | slash | period | comma | colon
+type Fillers = List<Filler> where it.size <= 5
+
+fn text_of(fillers: [Filler]) -> Text {
+  fillers
+    .map(filler => match filler {
+      :digit(digit) => "{digit}"
+      :space => " "
+      :hyphen => "-"
+      :slash => "/"
+      :period => "."
+      :comma => ","
+      :colon => ":"
+    })
+    .join("")
+}
+
+type MonthNumber = Int where 0 <= it < 24
+type OtherNumber = Int where 0 <= it < 10
+type Word = month(number: MonthNumber, capitals: u16) | other(OtherNumber)
+
+// Each bit of `capitals` is for one letter.
+fn Word.spelling(self) -> Text {
+  match self {
+    :other(number) => other_words[number]
+    :month(number, capitals) => {
+      month = months[number]
+      List
+        .filled_by(month.size, i => {
+          letter = month[i..i + 1]
+          if (capitals >> i) % 2 == 1 { letter.upper_ascii() } else { Text(letter) }
+        })
+        .join("")
+    }
+  }
+}
+
+// The name is built from its parts, so the test knows what it is without reading it.
+test "a name gains an apostrophe just if it's one month among digits and separators" (
+  start: Fillers,
+  first: Word?,
+  middle: Fillers,
+  second: Word?,
+  end: Fillers,
+) {
+  spellings = [first, second].map(word => word?.spelling() else "")
+  name = text_of(start) + spellings[0] + text_of(middle) + spellings[1] + text_of(end)
+  has_digit = (start + middle + end).any(filler => filler is :digit(_))
+  check_marks(name, has_digit and [first, second].filter_map(word => word) is [:month(_, _)])
+}
+
+test "of the ways to cut a month short, only its first three letters and Sept get an apostrophe" {
+  for month in months {
+    for size in 1..=month.size { check_marks("{month[..size]} 1", months.has(month[..size])) }
+  }
+}
+
+test "beside a month, only a digit or one of six separators keeps the apostrophe" {
+  for code in 32..127 {
+    sign = "{Char(u8(code))}"
+    is_allowed = "0123456789 -/.,:".contains(sign)
+    check_marks("1{sign}May", is_allowed)
+    check_marks("May 1{sign}", is_allowed)
+    check_marks("May{sign}", "0123456789".contains(sign))
+  }
+}
+
+test "a date keeps the apostrophe that stops a formula after its comma" {
+  expect sheet_with("1,-Mar")[1][1] == "'1,'-Mar"
+}
