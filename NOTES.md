@@ -24,6 +24,8 @@ None.
 12. Once I've changed a site's `max_moon_percent` or an object's `min_moon_distance`, I never get a
     plan made with the old one.
 13. An object's time to look is always inside that night's darkness.
+14. A name that reads as a date, by the rule in README.md, has exactly one apostrophe before it on
+    the sheet.
 
 ## Other rules
 - A night runs from one transit of the Sun to the next. Its date is that of the site's mean noon,
@@ -65,8 +67,9 @@ None.
   of a minute in the night, as some did until 1972, the later times show seconds. The sheet is CSV.
 - No window is dropped or merged by that rounding. So a very short one may start and end in the same
   minute, and one may end in the minute that the next starts.
-- On the sheet, a name that a spreadsheet would take for a formula, a number or a date, such as
-  +40 1234 or 1-2, has an apostrophe before it.
+- In the rule on names that read as dates, the digits, spaces and signs are those of ASCII.
+- On the sheet, a formula's sign after a comma or a semicolon in a name may get an apostrophe too.
+  A date keeps that one as well as the one before it, so `1,-Mar` is `'1,'-Mar`.
 - A cached plan lasts for at most a day, and not past a restart. One that's discarded, or whose site
   or member is deleted, is never served again, but stays in memory until it's evicted. All members
   share the cache, so one's long plans can evict another's, which are then computed again.

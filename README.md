@@ -83,6 +83,18 @@ It's never a time when the object is behind your trees. One that only clears the
 its highest moonlit second, and its Moon-free windows say "None". One with no viewing window has "—"
 and null, as when it never rises or the night doesn't get dark.
 
+## Names on the sheet
+So that a spreadsheet leaves it alone, an object's or a list's name has an apostrophe before it on
+the sheet if it looks like a formula, or like a number that would be changed, as `=1+1`, `+40 1234`
+and `1-2` do. It also has one if it reads as a date, which means that it has all three of these:
+- at least one digit
+- exactly one month, in English and in any case: in full, as its first three letters, or as "Sept"
+- nothing else but more digits, spaces, hyphens, slashes, periods, commas and colons.
+
+So `Mar 50` and `March 2027` get one. The apostrophe shows in print, so `M42`, `NGC 6946` and `May`
+don't. Spreadsheets differ, and yours may still change other names, such as one with a month in
+another language. The page and the JSON add no apostrophe.
+
 ## What's proved
 Each proof is about calls that return, and takes Stet's libraries at their word.
 
@@ -186,7 +198,8 @@ Besides what's named above:
 - The text that's sent. The page, the sheet and the JSON are read back and compared, at sites on
   both sides of the date line and below sea level, on nights when the clocks change, and in the
   polar night.
-- The escaping of names.
+- The escaping of names, and which of them get an apostrophe on the sheet. The tests read the CSV
+  back, and don't open it in a spreadsheet.
 - The cache, through all three forms: against a plain model over runs of edits and crashes, with
   requests that race with an edit, and that a browser is told to keep no copy.
 - That members can't learn of each other's rows by any route, and that an acknowledged write
