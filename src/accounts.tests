@@ -1,5 +1,5 @@
 import json
-import server/scenarios { kill, move_clock, start }
+import server/scenarios { kill, move_clock, start, wait }
 import ./scenes { add_site, can_sign_in, sign_up, with_server }
 
 with scenarios
@@ -12,6 +12,23 @@ test "a member who has only just joined needs their password to leave" {
     expect ann.call("DELETE", "/me", `{"password":"not the password"}`).status() == 403
     expect ann.delete("/me").status() == 403
     expect ann.get("/sites/{site}").status() == 200
+
+    expect ann.call("DELETE", "/me", `{"password":"ann password"}`).status() == 204
+    expect not can_sign_in("ann")
+  })
+}
+
+test "confirming doesn't stand in for the password" {
+  with_server(() => {
+    ann = sign_up("ann")
+    _ = (add_site(ann), add_site(ann))
+    sites = ann.get("/sites").body
+
+    for body in [`{"confirm":"yes"}`, `{"confirm":"yes","password":"not the password"}`] {
+      expect ann.call("DELETE", "/me", body).status() == 403
+      wait(1m)  // A removed member's rows would have gone by now.
+      expect can_sign_in("ann") and ann.get("/sites").body == sites
+    }
 
     expect ann.call("DELETE", "/me", `{"password":"ann password"}`).status() == 204
     expect not can_sign_in("ann")
