@@ -14,7 +14,7 @@ None.
    that site before the edit.
 6. Nobody else, in the club or out of it, can see or change my sites, lists and plans, and they go
    when I leave.
-7. My account is never deleted without my password.
+7. My account is never deleted without my password, whatever else the request holds.
 8. No request raises the number of objects in my lists to more than 50,000, even when several arrive
    at once.
 9. Where the club has set a code, nobody gets an account without it.

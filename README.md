@@ -174,9 +174,14 @@ and how far it is from each object. The proofs start from the program's own figu
 - Only `POST /join` uses server/members' calls that make an account, and it signs someone up only
   after the check of the code has passed. Where there's a code, that check passes just for the same
   text. Reading the code from the setting and from the request is only tested.
-- Your account is never deleted without your password, but only part of that is proved: no route but
-  `DELETE /me` removes an account, and having just signed in never stands in for the password. That
-  `DELETE /me` always checks the password, and refuses a wrong or missing one, is only tested.
+- Whatever a request holds, only `DELETE /me` uses server/members' call that removes an account, and
+  only from inside its `delete_account`, which checks the password. That's given the password that
+  the request sent, and having just signed in never stands in for it.
+- The routes for accounts can't start a change of their own to the data, and nothing uses the call
+  that replaces or clears a password without asking for the old one.
+- The check itself is the library's. That it refuses a wrong or missing password, leaves your sites
+  and lists alone then, and accepts the right one, is only tested. So is that the route removes no
+  account by some other way through the library than the calls above.
 
 ## What's checked as it runs
 - Every write is refused if it goes over the quota of sites or of lists, or raises the objects in a

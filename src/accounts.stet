@@ -4,12 +4,18 @@ import settings
 import server/account
 import server/http { Anyone, NoLimit, Request, Response, SignedIn }
 import server/members
+import server/saved_state
 import server/verbs { Verbs }
 import ./browser
 import ./join_code { JoinCode }
 import ./state { database, State }
 
 pub fn add_routes(edit router: http.Router<Text>) {
+  // These routes leave every change to server/members. One of their own could remove a member's
+  // account or rows with no look at the password.
+  claim never uses saved_state.Database.write
+  claim never uses saved_state.Database.change
+
   router.write("POST /logout", log_out)
 
   // These hash a password, so they get a longer time limit.
@@ -49,6 +55,10 @@ fn log_out(caller: SignedIn<Text>, request: Request) -> Response {
 
 // This can't be undone, so it takes the password, however lately the member logged in.
 fn leave(caller: SignedIn<Text>, request: Request) -> Response {
+  claim before members.delete_account(_, _, checked) {
+    last account.password_if_sent returned sent and identical(checked, sent)
+  }
+
   password = account.password_if_sent(request)
   members.delete_account(request, caller, password, database, password_grace: 0s)
 }

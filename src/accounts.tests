@@ -1,6 +1,6 @@
 import json
-import server/scenarios { kill, move_clock, start, wait }
-import ./scenes { add_site, can_sign_in, sign_up, with_server }
+import server/scenarios { Reply, TestClient, kill, move_clock, start, wait }
+import ./scenes { add_list, add_site, can_sign_in, sign_up, with_server }
 
 with scenarios
 
@@ -71,5 +71,42 @@ test "whatever came before, only a member's own password deletes their account" 
     expect ann.call("DELETE", "/me", guess.body()).status() == 403
     expect ann.get("/sites/{site}").status() == 200
     expect ann.call("DELETE", "/me", `{"password":"ann password"}`).status() == 204
+  })
+}
+
+type Place = in_json | in_form | in_query | in_headers
+
+// A drawn name would seldom be one that a shortcut looks for, so these are all sent at once.
+const shortcuts: List<Text> = ["confirm", "confirmed", "force", "sure", "name", "code", "admin"]
+
+fn try_to_leave(member: TestClient, value: Str, place: Place) -> Reply {
+  pairs = shortcuts.map(name => "{name}={value}").join("&")
+  match place {
+    :in_json => {
+      var fields = json.object()
+      for name in shortcuts { fields = fields.put(name, value) }
+      member.call("DELETE", "/me", fields.finish())
+    }
+    :in_form => member.call("DELETE", "/me", pairs, :form)
+    :in_query => member.delete("/me?{pairs}")
+    :in_headers => {
+      var client = member
+      for name in shortcuts { client = client.with_header("x-{name}", value) }
+      client.delete("/me")
+    }
+  }
+}
+
+test "no other field or header lets a member leave without their password" {
+  (value, place) = (each("yes", "true", "1", "ann", ""), each(Place.all))
+  with_server(() => {
+    ann = sign_up("ann")
+    _ = (add_site(ann), add_list(ann))
+    (sites, lists) = (ann.get("/sites").body, ann.get("/lists").body)
+
+    expect try_to_leave(ann, value, place).status() == 403
+    wait(1m)  // A removed member's rows would have gone by now.
+    expect can_sign_in("ann")
+    expect ann.get("/sites").body == sites and ann.get("/lists").body == lists
   })
 }

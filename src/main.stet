@@ -39,9 +39,14 @@ claim never uses members.sign_up_with_identity
 claim never uses members.add_admin_from_env
 claim never uses members.add_admin_from_env_with
 
-// An account is only removed by the route for leaving, which always has its password checked.
+// An account is only removed by the route for leaving, and only inside the call that checks its
+// password, however lately the member logged in.
 claim never uses members.remove_account except [accounts.leave]
+claim before members.remove_account inside members.delete_account { true }
 claim before members.delete_account(password_grace: grace) { grace == 0s }
+
+// Replacing or clearing the password first would get round that check.
+claim never uses members.set_password
 
 fn add_routes(edit router: http.Router<Text>) {
   accounts.add_routes(edit router)
