@@ -20,6 +20,10 @@ field `code`, and gets 403 without it. If it isn't set, anyone may join. A code 
 characters, even an empty one, stops the server at startup. Guesses aren't limited, so choose a long
 random one. Members need no code to sign in, so you can change it at a restart.
 
+**Stop the server before you replace its data,** as when you restore a backup. If the folder is
+replaced while it runs, a write can be acknowledged and then lost, and later writes and signing in
+get 503. `/healthz` doesn't show whether writes are being saved, and goes on saying `ok`.
+
 Join, register a site and a list, and ask for a plan:
 
     api() { path=$1; shift; curl -s -b cookies -c cookies "127.0.0.1:8080$path" "$@"; }
@@ -42,7 +46,7 @@ Or open http://127.0.0.1:8080/ in a browser, sign in, and choose the plan there.
 | `GET /plan?site=ID&list=ID&night=DATE` | The plan for the night that begins on that date, as a page |
 | `GET /plan.csv?…` | The same, as a sheet to print |
 | `GET /plan.json?…` | The same, as JSON, with times in UTC |
-| `GET /healthz` | Whether the server is up |
+| `GET /healthz` | Whether the server is up, and not whether writes are being saved |
 
 Latitude is in degrees north, longitude in degrees east, elevation in meters and minimum altitude in
 degrees. An object's coordinates are J2000. The page and the sheet show times in the site's
