@@ -4,6 +4,14 @@ import ./scenes { add_list, add_site, can_sign_in, sign_up, with_server }
 
 with scenarios
 
+test "signing out ends that session, and not the member's others" {
+  with_server(() => {
+    (first, second) = (sign_up("ann"), scenes.log_in("ann"))
+    expect first.post("/logout", "").status() == 204
+    expect first.get("/sites").status() == 401 and second.get("/sites").status() == 200
+  })
+}
+
 test "a member who has only just joined needs their password to leave" {
   with_server(() => {
     ann = sign_up("ann")

@@ -1,5 +1,5 @@
 import server/scenarios { BrowserClient, anonymous }
-import ./scenes { add_list, add_site, plan_query, sign_up, with_server }
+import ./scenes { add_list, add_site, greenwich, plan_query, sign_up, with_server }
 
 with scenarios
 
@@ -43,5 +43,13 @@ test "a browser is told in a page what's missing or wrong, and a program in JSON
     expect refused.status() == 400 and refused.body.starts_with("<!doctype html>")
     expect refused.body.contains("1900 to 2200")
     expect ann.get(path).text_at("field") == "night"
+  })
+}
+
+test "in the home page's menu, a site's name can't be markup" {
+  with_server(() => {
+    ann = sign_up("ann")
+    _ = (add_site(ann, greenwich.replace("Greenwich", "<b>Roof</b> & yard")), add_list(ann))
+    expect ann.get("/").body.contains(">&lt;b&gt;Roof&lt;/b&gt; &amp; yard</option>")
   })
 }

@@ -44,6 +44,23 @@ test "an object that can't be in the sky is refused, and the reply says which" {
   })
 }
 
+test "an object's name may have 200 bytes, and no more" {
+  with_server(() => {
+    (ann, longest) = (sign_up("ann"), "é".repeat(100))
+    expect ann.post("/lists", showpieces.replace("M42", longest)).status() == 201
+
+    refused = ann.post("/lists", showpieces.replace("M42", "{longest}x"))
+    expect refused.status() == 400 and refused.text_at("field") == "objects[0].name"
+  })
+}
+
+test "a list of more than 10,000 objects is refused" {
+  with_server(() => {
+    refused = sign_up("ann").post("/lists", list_of(10_001))
+    expect refused.status() == 400 and refused.text_at("field") == "objects"
+  })
+}
+
 test "a member's lists hold at most 50,000 objects in all" {
   with_server(() => {
     ann = sign_up("ann")

@@ -10,6 +10,13 @@ import ./scenes {
   add_list, add_site, greenwich, log_in, plan_query, showpieces, sign_up, with_server,
 }
 
+test "anyone may ask whether the server is up" with scenarios {
+  with_server(() => {
+    reply = anonymous().get("/healthz")
+    expect reply.status() == 200 and reply.body == "ok"
+  })
+}
+
 fn add_site_once(client: TestClient, i: Int) -> Reply {
   client.with_header("idempotency-key", "key-{i}").post("/sites", greenwich)
 }

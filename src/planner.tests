@@ -100,6 +100,18 @@ test "a cached plan isn't served once its list is replaced or its site is delete
   })
 }
 
+test "a cached plan isn't served in any form once its list is deleted" {
+  with_server(() => {
+    ann = sign_up("ann")
+    list = add_list(ann)
+    query = plan_query(add_site(ann), list)
+    for form in Form.all { _ = ask(ann, form, query) }
+
+    expect ann.delete("/lists/{list}").status() == 204
+    for form in Form.all { expect ann.get("{form.path}?{query}").status() == 404 }
+  })
+}
+
 test "plans that are asked for during an edit don't outlast it" {
   form = each(Form.all)
   with_server(() => {

@@ -1,12 +1,14 @@
+import csv
 import json
 import time
 import tzdata
 import server/scenarios { TestClient }
 import ./model { DrawnDay, DrawnLatitude, hundredths }
+import ./observers { observer_at }
 import ./replies { SentPlan }
 import ./scenes {
-  add_list, add_site, greenwich, hercules, low_trees, north_pole, plan_query, showpieces, sign_up,
-  with_server,
+  add_list, add_site, greenwich, hercules, list_of, low_trees, m42_and_m81, north_pole, plan_query,
+  showpieces, sign_up, with_server,
 }
 
 with scenarios
@@ -52,6 +54,32 @@ test "a night with no darkness has no dusk, dawn or windows" {
   })
 }
 
+test "a list with no objects has a plan in all three forms" {
+  with_server(() => {
+    ann = observer_at(greenwich, list_of(0))
+    page = ann.plan("2027-01-07")
+    expect page.rows.is_empty()
+
+    query = plan_query(ann.site, ann.list)
+    reply = ann.member.get("/plan.json?{query}")
+    expect reply.body.contains(`"objects":[]`) and reply.text_at("dusk") == "2027-01-07T18:10:59Z"
+
+    rows = csv.rows(ann.member.get("/plan.csv?{query}").body, ',')
+    expect rows.size == 15 and rows.all(row => row.size == 11) and rows[14] == page.headings
+  })
+}
+
+test "with trees up to the zenith, objects keep their classes and times, but are never in view" {
+  with_server(() => {
+    ann = observer_at(greenwich.replace(`"min_altitude":20`, `"min_altitude":90`), m42_and_m81)
+    plan = ann.plan("2027-01-07")
+    expect plan.cell("M42", "Rise") == "Thu 16:52" and plan.cell("M81", "Class") == "Circumpolar"
+    expect plan.column("Viewing windows") == ["None", "None"]
+    expect plan.column("Moon-free windows") == ["None", "None"]
+    expect plan.column("Look at") == ["—", "—"]
+  })
+}
+
 test "an object's two windows are sent in order" {
   with_server(() => {
     ann = sign_up("ann")
@@ -92,6 +120,44 @@ test "at the South Pole, whose clocks are half a day ahead, a plan is for the da
     page = ann.get("/plan?{plan_query(site, add_list(ann), "2027-06-21")}").body
     expect page.contains("night of Monday 21 June 2027")
     expect page.contains("<td>Mon 00:02 to Tue 00:02</td>")
+  })
+}
+
+test "the date that Samoa skipped has the same night as the one before it" {
+  with_server(() => {
+    ann = observer_at(
+      `{"name":"Apia","latitude":-13.83,"longitude":-171.76,"elevation":0,"min_altitude":20,`
+        + `"time_zone":"Pacific/Apia"}`,
+      m42_and_m81,
+    )
+
+    expect ann.sent("2011-12-29") == ann.sent("2011-12-30")
+    for (night, dusk, dawn) in [
+      ("2011-12-29", "Thu 21:17", "Sat 05:42 +14"),
+      ("2011-12-30", "Thu 21:17", "Sat 05:42 +14"),
+      ("2011-12-31", "Sat 21:17", "Sun 05:43"),
+    ] {
+      plan = ann.plan(night)
+      expect plan.fact("Astronomical dusk") == dusk and plan.fact("Astronomical dawn") == dawn
+    }
+  })
+}
+
+test "a site with no time zone has its plans in UTC" {
+  with_server(() => {
+    ann = observer_at(
+      `{"name":"Dome","latitude":-31.27,"longitude":149.06,"elevation":1165,"min_altitude":12.5}`,
+      m42_and_m81,
+    )
+
+    expect ann.member.get("/sites/{ann.site}").body.contains(`"time_zone":"UTC"`)
+    plan = ann.plan("2027-08-25")
+    expect plan.fact("Position") == "31.2700° S, 149.0600° E"
+    expect plan.fact("Minimum altitude") == "12.5°"
+    expect plan.fact("Time zone") == "UTC (UTC unless marked)"
+    expect plan.fact("Astronomical dusk") == "Wed 09:04"
+    expect plan.fact("Astronomical dawn") == "Wed 19:07"
+    expect plan.cell("M81", "Class") == "Never rises"
   })
 }
 

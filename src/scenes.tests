@@ -48,6 +48,10 @@ pub const favorites = `{"name":"Favorites","objects":[`
   + `{"name":"M45","ra_hours":3.7833,"dec_degrees":24.1167},`
   + `{"name":"47 Tuc","ra_hours":0.4016,"dec_degrees":-72.0814}]}`
 
+pub const m42_and_m81 = `{"name":"Two objects","objects":[`
+  + `{"name":"M42","ra_hours":5.5881,"dec_degrees":-5.3911},`
+  + `{"name":"M81","ra_hours":9.9259,"dec_degrees":69.0653}]}`
+
 // On 10 December, M13 sinks behind Greenwich's low trees, and is back before dawn.
 pub const hercules =
   `{"name":"Hercules","objects":[{"name":"M13","ra_hours":16.6949,"dec_degrees":36.4613}]}`

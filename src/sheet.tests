@@ -54,6 +54,16 @@ test "on the sheet, a date, a number or a formula has one apostrophe, and other 
   })
 }
 
+test "on the sheet, a name's own apostrophe is doubled, and its quotes and odd spaces are kept"
+    with scenarios {
+  with_server(() => {
+    unchanged: List<Text> = [`M31, "Andromeda"`, "Mar\u{a0}50"]
+    ann = observer_of(["'Mar 50", "M1;=2"] + unchanged)
+    sheet = replies.read_sheet(ann.member, plan_query(ann.site, ann.list))
+    expect sheet.column("Object") == ["''Mar 50", "M1;'=2"] + unchanged
+  })
+}
+
 test "the page, the JSON and the stored list add no apostrophe to a name" with scenarios {
   with_server(() => {
     names = dates + numbers_and_formulas + ordinary_names

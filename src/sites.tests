@@ -41,6 +41,16 @@ test "a site that can't be on Earth is refused, and the reply names the field" {
   })
 }
 
+test "a site's name may have 200 bytes, and no more" {
+  with_server(() => {
+    (ann, longest) = (sign_up("ann"), "é".repeat(100))
+    expect ann.post("/sites", greenwich.replace("Greenwich", longest)).status() == 201
+
+    refused = ann.post("/sites", greenwich.replace("Greenwich", "{longest}x"))
+    expect refused.status() == 400 and refused.text_at("field") == "name"
+  })
+}
+
 test "an edit changes only the fields that it names, and a bad one changes nothing" {
   with_server(() => {
     ann = sign_up("ann")
