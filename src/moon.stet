@@ -2,11 +2,10 @@
 import json { Json }
 import ./catalog { MoonDistance }
 import ./lunar
-import ./night { Span }
 import ./site { PercentLit, Viewpoint }
 import ./sky { Direction, Instant }
+import ./span { Span, any_covers, are_apart }
 import ./track
-import ./windows { any_covers, are_apart }
 
 // `down` reaches a second past the night, so a rise or a set right at noon isn't lost between two.
 pub data Moon is Json { percent_lit: PercentLit, is_waxing: Bool, down: List<Span> }

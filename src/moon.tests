@@ -1,6 +1,7 @@
 import time
 import zone { Zone }
 import ./model { DrawnDay, DrawnLatitude, DrawnLongitude, date, hundredths, moon_tolerance, utc }
+import ./night
 
 fn viewpoint_at(latitude: F64, longitude: F64) -> Viewpoint {
   Viewpoint { latitude, longitude, elevation: 0.0, min_altitude: 20.0 }

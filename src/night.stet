@@ -1,17 +1,12 @@
 // When a night begins and ends at a place, and when its sky is dark.
-import json { Json }
 import time
 import zone { Zone }
 import ./site { Latitude, Longitude }
 import ./sky { Instant }
+import ./span { Span }
 
 // The formulas in sky.stet lose accuracy far from the year 2000.
 pub type NightDate = time.Date where 1900 <= it.year <= 2200, "must be in the years 1900 to 2200"
-
-// It includes its start, but not its end.
-pub data Span is Json { start: Instant, end: Instant } where start < end
-
-pub fn Span.middle(self) -> Instant { (@start + @end) / 2 }
 
 const day = 86_400
 const seconds_per_degree = 240.0  // how fast the Sun crosses the sky

@@ -3,11 +3,12 @@ import json { Json }
 import ./catalog { CatalogObject, MoonDistance }
 import ./lunar
 import ./moon { Moon }
-import ./night { Span }
+import ./night
 import ./site { PercentLit, Viewpoint }
 import ./sky { Instant }
+import ./span { Span, any_covers, are_apart, are_inside, covers, overlaps }
 import ./track { Angle, Course, Track, horizon }
-import ./windows { any_covers, are_apart, are_inside, covers, is_highest_in, is_up }
+import ./windows { is_highest_in, is_up }
 
 pub data Sighting is Json {
   object: CatalogObject,
@@ -109,7 +110,7 @@ pub fn plan_for(viewpoint: Viewpoint, night_span: Span, objects: [CatalogObject]
   })
 
   var moonless = List<Span>()
-  if darkness is some(dark) { moonless = windows.overlaps([dark], tonight.down) }
+  if darkness is some(dark) { moonless = overlaps([dark], tonight.down) }
 
   Plan { night: night_span, darkness, moon: tonight, moonless, sightings }
 }
@@ -138,7 +139,7 @@ fn sighting_of(
   }
 
   is_bothered = tonight.bothers(max_moon_percent, moon_distance, object.min_moon_distance)
-  moon_free_windows = if is_bothered { windows.overlaps(found, tonight.down) } else { found }
+  moon_free_windows = if is_bothered { overlaps(found, tonight.down) } else { found }
   Sighting { object, course: path.course(), windows: found, moon_distance, moon_free_windows }
 }
 

@@ -3,9 +3,9 @@ import json { Json }
 import time { Timestamp }
 import ./agenda { Agenda }
 import ./moon { Moon }
-import ./night { Span }
 import ./plan { Sighting }
 import ./sky { Instant }
+import ./span { Span }
 import ./track { Class }
 
 data SpanResponse is Json { start: Timestamp, end: Timestamp }

@@ -3,9 +3,10 @@ import json { Json }
 import logging
 import server/cached
 import ./catalog { Objects }
-import ./night { NightDate, Span }
+import ./night { NightDate }
 import ./plan { Plan }
 import ./site { SavedSite, Viewpoint }
+import ./span { Span }
 
 // A cached plan's key. It has all that the plan is computed from, so no plan can be out of date,
 // even one that was being computed during an edit. The cache can't remove an entry, so a new

@@ -1,9 +1,9 @@
 // A plan in words and local times, as the page and the sheet both show it.
 import zone { Zone }
 import ./agenda { Agenda }
-import ./night { Span }
 import ./plan { Plan, Sighting }
 import ./sky { Instant }
+import ./span { Span }
 
 pub data Printout {
   title: Text,

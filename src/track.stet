@@ -2,9 +2,9 @@
 import json { Json }
 import math { pi }
 import ./catalog { CatalogObject }
-import ./night { Span }
 import ./site { Latitude, Longitude }
 import ./sky { Direction, Instant }
+import ./span { Span }
 
 // A latitude, a declination or an altitude, in millionths of a degree. It's a whole number so that
 // rounding can't put an object in two classes, or in none.

@@ -1,6 +1,7 @@
 import time
 import zone { Zone }
 import ./model { DrawnDay, DrawnHours, DrawnLatitude, DrawnLongitude, hundredths, tolerance }
+import ./night
 
 fn course_at(latitude: F64, declination: F64) -> Course {
   Track { latitude: angle_of(latitude), declination: angle_of(declination), transit: 0 }.course()

@@ -1,7 +1,7 @@
 // The stretches when an object is above a site's minimum altitude while the sky is dark.
-import ./night { Span }
 import ./site { Elevation, MinAltitude }
 import ./sky { Instant }
+import ./span { Span, any_covers, covers }
 import ./track { Angle, HalfArc, horizon, sidereal_day }
 
 // The true altitude at which an object is seen to clear the trees. The air lifts it a little, and
@@ -14,8 +14,6 @@ pub fn lowest_usable_altitude(min_altitude: MinAltitude, elevation: Elevation) -
   air_pressure = (-elevation / 8435.0).exp()
   max(track.angle_of(min_altitude - max(sea_level_lift, 0.0) * air_pressure), horizon)
 }
-
-pub spec fn covers(span: Span, at: Int) -> Bool { span.start <= at < span.end }
 
 // `at` is within `half_arc` of this transit, or of one that's whole sidereal days from it.
 pub spec fn is_up(transit: Int, half_arc: Int, at: Int) -> Bool {
@@ -46,55 +44,6 @@ pub fn windows_in(dark: Span, transit: Instant, half_arc: HalfArc) -> List<Span>
   }
 
   windows
-}
-
-pub spec fn any_covers(spans: [Span], at: Int) -> Bool {
-  any span in spans { covers(span, at) }
-}
-
-// They're in order, and none touches the next.
-pub fn are_apart(spans: [Span]) -> Bool {
-  every i in 0..spans.size {
-    every j in i + 1..spans.size { spans[i].end < spans[j].start }
-  }
-}
-
-// Each of `parts` lies inside one of `wholes`.
-pub fn are_inside(parts: [Span], wholes: [Span]) -> Bool {
-  parts.all(part => wholes.any(whole => whole.start <= part.start and part.end <= whole.end))
-}
-
-// The stretches that are in both lists.
-pub fn overlaps(these: [Span], those: [Span]) -> List<Span> {
-  claim every at: Int {
-    any_covers(result, at) == (any_covers(these, at) and any_covers(those, at))
-  }
-
-  claim are_inside(result, these)
-  claim if are_apart(these) and are_apart(those) { are_apart(result) }
-
-  var shared = List<Span>()
-  spec are_both_apart = are_apart(these) and are_apart(those)
-  for i, this in these {
-    invariant if are_both_apart { are_apart(shared) }
-    invariant if are_both_apart {
-      every span in shared { i > 0 and span.end <= these[i - 1].end }
-    }
-
-    for j, that in those {
-      invariant if are_both_apart { are_apart(shared) }
-      invariant if are_both_apart {
-        every span in shared {
-          span.end < this.start or (j > 0 and span.end <= min(this.end, those[j - 1].end))
-        }
-      }
-
-      (start, end) = (max(this.start, that.start), min(this.end, that.end))
-      if start < end { shared.push(Span { start, end }) }
-    }
-  }
-
-  shared
 }
 
 // The seconds back to the last transit or on to the next, whichever are fewer.

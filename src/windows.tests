@@ -1,6 +1,4 @@
-const hour = 3600
-
-fn hours(start: Int, end: Int) -> Span { Span { start: start * hour, end: end * hour } }
+import ./fixtures { hour, hours }
 
 test "a window is cut short by dusk or dawn" {
   expect windows_in(hours(0, 10), 5 * hour, 2 * hour) == [hours(3, 7)]
@@ -29,13 +27,6 @@ test "the air lifts an object over the trees, and less on a mountain" {
   expect (lowest_usable_altitude(10.0, 4200.0) - 9_946_000).abs() < 2_000
   expect lowest_usable_altitude(0.0, -500.0) == horizon
   expect lowest_usable_altitude(90.0, 0.0) == 90_000_000
-}
-
-test "two lists overlap where both have time, and not where they only touch" {
-  expect overlaps([hours(0, 4), hours(6, 10)], [hours(-2, 1), hours(3, 7)])
-    == [hours(0, 1), hours(3, 4), hours(6, 7)]
-  expect overlaps([hours(2, 4)], [hours(0, 2), hours(4, 6)]).is_empty()
-  expect overlaps([hours(2, 4)], []).is_empty()
 }
 
 test "an object is highest at a transit, or else in the first or the last second of a stretch" {
