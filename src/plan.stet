@@ -26,13 +26,11 @@ pub type Plan {
   pub readonly moonless: List<Span>,
   pub readonly sightings: List<Sighting>,
 }
-  claim if @darkness is some(dark) { @night.start <= dark.start and dark.end <= @night.end }
+  claim if @darkness is some(dark) { are_inside([dark], [@night]) }
   claim every sighting in @sightings { sighting.has_sound_windows(@darkness) }
   claim @moon.fits(@night)
   claim are_apart(@moonless)
-  claim every stretch in @moonless {
-    @darkness is some(dark) and dark.start <= stretch.start and stretch.end <= dark.end
-  }
+  claim if @darkness is some(dark) { are_inside(@moonless, [dark]) } else { @moonless.is_empty() }
   claim every sighting in @sightings { sighting.has_sound_moon_free_windows() }
 
 pub Plan is Json
@@ -42,20 +40,18 @@ fn Sighting.has_sound_windows(self, darkness: Span?) -> Bool {
   dark = darkness else return @windows.is_empty()
   if @course is :never_rises { return @windows.is_empty() }
 
-  (@windows.all(window => dark.start <= window.start and window.end <= dark.end))
-    and every i in 0..@windows.size {
-      every j in i + 1..@windows.size { @windows[i].end < @windows[j].start }
-    }
+  are_inside(@windows, [dark]) and are_apart(@windows)
 }
 
 // The windows cover each second when it's dark and the object is above the trees, and no other.
 spec fn Sighting.has_exact_windows(self, darkness: Span?, transit: Int, half_arc: Int) -> Bool {
   every at: Int {
-    (any window in @windows { covers(window, at) })
+    any_covers(@windows, at)
       == (darkness is some(dark) and covers(dark, at) and is_up(transit, half_arc, at))
   }
 }
 
+// The Moon-free windows lie inside the viewing windows, in order and apart.
 fn Sighting.has_sound_moon_free_windows(self) -> Bool {
   are_inside(@moon_free_windows, @windows) and are_apart(@moon_free_windows)
 }

@@ -1,7 +1,7 @@
 // The stretches when an object is above a site's minimum altitude while the sky is dark.
 import ./site { Elevation, MinAltitude }
 import ./sky { Instant }
-import ./span { Span, any_covers, covers }
+import ./span { Span, any_covers, are_apart, are_inside, covers }
 import ./track { Angle, HalfArc, horizon, sidereal_day }
 
 // The true altitude at which an object is seen to clear the trees. The air lifts it a little, and
@@ -22,14 +22,9 @@ pub spec fn is_up(transit: Int, half_arc: Int, at: Int) -> Bool {
 
 // A long night can catch an object both as it sets and when it rises again.
 pub fn windows_in(dark: Span, transit: Instant, half_arc: HalfArc) -> List<Span> {
-  claim every window in result { dark.start <= window.start and window.end <= dark.end }
-  claim every i in 0..result.size {
-    every j in i + 1..result.size { result[i].end < result[j].start }
-  }
-
+  claim are_inside(result, [dark]) and are_apart(result)
   claim every at: Int {
-    (any window in result { covers(window, at) })
-      == (covers(dark, at) and is_up(transit, half_arc, at))
+    any_covers(result, at) == (covers(dark, at) and is_up(transit, half_arc, at))
   }
 
   time_up = 2 * half_arc
