@@ -16,8 +16,8 @@ import ./accounts
 import ./browser
 import ./join_code
 import ./lists
-import ./planner { Planner }
-import ./plans
+import ./plan_cache { Planner }
+import ./plan_routes
 import ./privacy
 import ./sites
 import ./state { database }
@@ -27,7 +27,7 @@ import ./state { database }
 claim never uses private_rows.read_as except [access.viewer_for, access.writer_for]
 
 // Nothing else uses a cache, so nothing else could keep a plan after its site is edited.
-claim never uses cached.Store except [plans.agenda_for]
+claim never uses cached.Store except [plan_routes.agenda_for]
 
 // An account is only made by the route that checks the club's code.
 claim never uses members.sign_up_by_name except [accounts.join]
@@ -52,7 +52,7 @@ fn add_routes(edit router: http.Router<Text>) {
   accounts.add_routes(edit router)
   sites.add_routes(edit router)
   lists.add_routes(edit router)
-  plans.add_routes(edit router)
+  plan_routes.add_routes(edit router)
   browser.add_routes(edit router)
   router.health("/healthz", () => true)
 }

@@ -1,7 +1,8 @@
 // A night's Moon at a site: when it's up, how full it is, and which objects it bothers.
+// Its place and phase at any one moment come from moon_formulas.stet.
 import json { Json }
 import ./catalog { MoonDistance }
-import ./lunar
+import ./moon_formulas
 import ./site { PercentLit, Viewpoint }
 import ./sky { Direction, Instant }
 import ./span { Span, any_covers, are_apart }
@@ -19,7 +20,7 @@ pub spec fn Moon.is_down(self, at: Int) -> Bool { any_covers(@down, at) }
 
 // This spells out the 34 minutes for itself, so that a slip in `horizon` can't pass.
 spec fn is_edge_up(viewpoint: Viewpoint, at: Instant) -> Bool {
-  seen = lunar.seen_from(viewpoint, at)
+  seen = moon_formulas.seen_from(viewpoint, at)
   seen.center.altitude(viewpoint.latitude, viewpoint.longitude, at) + seen.radius > -0.566667
 }
 
@@ -42,7 +43,7 @@ spec fn goes_down(viewpoint: Viewpoint, night: Span, at: Instant) -> Bool {
 pub fn moon_for(viewpoint: Viewpoint, night: Span) -> Moon {
   claim result.fits(night) and follows_formula(result.down, viewpoint, night)
 
-  phase = lunar.phase(night.middle())
+  phase = moon_formulas.phase(night.middle())
   Moon {
     percent_lit: (100.0 * phase.lit).round().to_int(0, 100) else panic("at most all of it is lit"),
     is_waxing: phase.is_waxing,
@@ -110,7 +111,7 @@ fn stretches_down(viewpoint: Viewpoint, night: Span) -> List<Span> {
 fn is_up(viewpoint: Viewpoint, at: Instant) -> Bool {
   claim result == is_edge_up(viewpoint, at)
 
-  seen = lunar.seen_from(viewpoint, at)
+  seen = moon_formulas.seen_from(viewpoint, at)
   upper_edge = seen.center.altitude(viewpoint.latitude, viewpoint.longitude, at) + seen.radius
   upper_edge > F64(track.horizon) / 1e6
 }

@@ -1,8 +1,8 @@
 // A night's plan: its darkness, its Moon, and what each object on a list does.
 import json { Json }
 import ./catalog { CatalogObject, MoonDistance }
-import ./lunar
 import ./moon { Moon }
+import ./moon_formulas
 import ./night
 import ./site { PercentLit, Viewpoint }
 import ./sky { Instant }
@@ -98,7 +98,7 @@ pub fn plan_for(viewpoint: Viewpoint, night_span: Span, objects: [CatalogObject]
   darkness = night.darkness_in(night_span, viewpoint.latitude, viewpoint.longitude)
   usable = windows.lowest_usable_altitude(viewpoint.min_altitude, viewpoint.elevation)
   tonight = moon.moon_for(viewpoint, night_span)
-  moon_center = lunar.seen_from(viewpoint, night_span.middle()).center
+  moon_center = moon_formulas.seen_from(viewpoint, night_span.middle()).center
   sightings = objects.map(object => {
     path = track.track_of(object, viewpoint.latitude, viewpoint.longitude, night_span)
     distance = moon.rounded_distance(moon_center, object.direction_at(night_span.middle()))

@@ -1,5 +1,5 @@
-// Where the Moon is, and how much of it is lit. Like sky.stet, this follows Meeus, and its angles
-// are in degrees. Lengths are in kilometers.
+// Where the Moon is at one moment, and how much of it is lit. Like sky.stet, this follows Meeus,
+// and its angles are in degrees. Lengths are in kilometers.
 import ./site { Viewpoint }
 import ./sky { Direction, Instant, cos, sin }
 

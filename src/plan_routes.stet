@@ -10,9 +10,9 @@ import ./access
 import ./agenda { Agenda }
 import ./night { NightDate }
 import ./pages
-import ./printout
+import ./plan_cache { Planner }
 import ./plan_json { PlanResponse }
-import ./planner { Planner }
+import ./printout
 import ./sheet
 import ./state { database }
 
@@ -79,7 +79,10 @@ fn agenda_for(caller: SignedIn<Text>, request: Request, wanted: Wanted) -> Agend
       any access.Viewer.list(_, _, list_id) returned list {
         site_id == wanted.site
           and list_id == wanted.list
-          and identical(question, planner.question_for(site_id, saved, wanted.night, list.objects))
+          and identical(
+            question,
+            plan_cache.question_for(site_id, saved, wanted.night, list.objects),
+          )
       }
     }
   }
@@ -101,7 +104,7 @@ fn agenda_for(caller: SignedIn<Text>, request: Request, wanted: Wanted) -> Agend
     (viewer.site(state, wanted.site), viewer.list(state, wanted.list))
   })
 
-  question = planner.question_for(wanted.site, saved, wanted.night, list.objects)
+  question = plan_cache.question_for(wanted.site, saved, wanted.night, list.objects)
   plan = settings.Given<cached.Cache<Planner>>.get().ask(question)
   Agenda { site: saved.site, list_name: list.name, date: wanted.night, plan }
 }
