@@ -50,6 +50,6 @@ pub fn Site.clocks(self) -> Zone {
 pub data SavedSite { site: Site, revision: Int = 0 }
 
 pub fn SavedSite.edited(self, take site: Site) -> SavedSite {
-  is_moved = site.viewpoint() != @site.viewpoint()
-  SavedSite { site, revision: if is_moved { @revision + 1 } else { @revision } }
+  has_new_viewpoint = site.viewpoint() != @site.viewpoint()
+  SavedSite { site, revision: if has_new_viewpoint { @revision + 1 } else { @revision } }
 }

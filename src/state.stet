@@ -56,7 +56,10 @@ pub State is saved_state.Stored {
       discards_old_plans(earlier, later)
     })
 
-    kept_discards_plans = tx.keeps_rule("moving a site discards its cached plans", discards_plans)
+    kept_discards_plans = tx.keeps_rule(
+      "changing a site's position or limits discards its cached plans",
+      discards_plans,
+    )
     proved require kept_discards_plans
 
     tx.guard_rule(

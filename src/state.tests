@@ -124,18 +124,18 @@ fn may_save(site: Site, revision: Int) -> Bool {
   is_allowed("ann", state => state.sites.put(("ann", "0"), row))
 }
 
-test "moving a site discards its cached plans" {
+test "changing a site's position or limits discards its cached plans" {
   site = garden().site
   expect may_save(Site { ..site, name: "Lawn" }, 5)
   expect not may_save(site, 4)
 
-  for moved in [
+  for edited in [
     Site { ..site, latitude: 1.0 },
     Site { ..site, longitude: 1.0 },
     Site { ..site, elevation: 1.0 },
     Site { ..site, min_altitude: 1.0 },
     Site { ..site, max_moon_percent: 1 },
   ] {
-    expect may_save(moved, 6) and not may_save(moved, 5)
+    expect may_save(edited, 6) and not may_save(edited, 5)
   }
 }

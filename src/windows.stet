@@ -41,7 +41,8 @@ pub fn windows_in(dark: Span, transit: Instant, half_arc: HalfArc) -> List<Span>
   windows
 }
 
-// The seconds back to the last transit or on to the next, whichever are fewer.
+// The seconds back to the last transit or on to the next, whichever are fewer. This spells
+// out the sidereal day for itself, so that a slip in `sidereal_day` can't pass.
 pub spec fn from_transit(transit: Int, at: Int) -> Int {
   min((at - transit).floor_mod(86_164), (transit - at).floor_mod(86_164))
 }
