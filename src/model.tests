@@ -11,8 +11,11 @@ pub type DrawnLatitude = Int where -9000 <= it <= 9000       // in hundredths of
 pub type DrawnLongitude = Int where -18_000 <= it <= 18_000  // in hundredths of a degree
 pub type DrawnDay = Int where -25_567 <= it <= 84_370        // the years 1900 to 2200
 pub type DrawnHours = Int where 0 <= it < 2400               // in hundredths of an hour
+pub type DrawnAltitude = Int where 0 <= it <= 90             // in degrees
 
 pub fn hundredths(n: Int) -> F64 { F64(n) / 100.0 }
+
+pub fn is_within(margin: F64, a: F64, b: F64) -> Bool { (a - b).abs() <= margin }
 
 pub fn date(text: Str) -> time.Date { time.Date.parse(text) else panic("that's a date") }
 pub fn utc(text: Str) -> Int { (time.parse(text) else panic("that's a time")).seconds() }

@@ -1,19 +1,13 @@
 import time
-import zone { Zone }
+import ./fixtures { night_at, viewpoint_at }
 import ./model { DrawnDay, DrawnLatitude, DrawnLongitude, date, hundredths, moon_tolerance, utc }
-import ./night
 
-fn viewpoint_at(latitude: F64, longitude: F64) -> Viewpoint {
-  Viewpoint { latitude, longitude, elevation: 0.0, min_altitude: 20.0 }
-}
-
-fn night_at(night_date: time.Date, viewpoint: Viewpoint) -> Span {
-  night.night_of(night_date, viewpoint.longitude, Zone.new_utc())
-}
+// Each site here has trees, which must make no difference to the Moon.
+const trees = 20.0
 
 // Goes through the night as a reader would, from noon by way of each rise and set.
 fn check_moon(night_date: time.Date, viewpoint: Viewpoint) {
-  span = night_at(night_date, viewpoint)
+  span = night_at(night_date, viewpoint.longitude)
   moon = moon_for(viewpoint, span)
   (rises, sets) = (moon.rises(span), moon.sets(span))
   expect rises.is_sorted() and sets.is_sorted()
@@ -38,20 +32,20 @@ test "the Moon is up just when the model's is" (
   north: DrawnLatitude,
   east: DrawnLongitude,
 ) {
-  viewpoint = viewpoint_at(hundredths(north), hundredths(east))
+  viewpoint = viewpoint_at(hundredths(north), hundredths(east), trees)
   check_moon(time.Date.from_day_number(day_number), viewpoint)
 }
 
 test "that holds through a month near a pole, where it skims the horizon" {
   latitude = each(66.0, 78.22, 88.5, -90.0)
   for night_date in date("2026-12-05").through(date("2027-01-03")) {
-    check_moon(night_date, viewpoint_at(latitude, 15.63))
+    check_moon(night_date, viewpoint_at(latitude, 15.63, trees))
   }
 }
 
 test "a rise or a set right at noon is listed once, in the night that's ending" {
-  greenwich = viewpoint_at(51.4769, 0.0)
-  span = night_at(date("2027-01-14"), greenwich)
+  greenwich = viewpoint_at(51.4769, 0.0, trees)
+  span = night_at(date("2027-01-14"), greenwich.longitude)
   moon = moon_for(greenwich, span)
   for noon in moon.rises(span) + moon.sets(span) {
     (before, after) = (Span { start: noon - 601, end: noon }, Span { start: noon, end: noon + 601 })
@@ -64,11 +58,11 @@ test "a rise or a set right at noon is listed once, in the night that's ending" 
 
 test "a graze of just over a minute is listed, and every second of it is right" {
   // This closes in on the latitude from which the Moon only peeps over the horizon.
-  span = night_at(date("2027-01-05"), viewpoint_at(0.0, 0.0))
+  span = night_at(date("2027-01-05"), 0.0)
   var low = 55.0, high = 70.0, graze: Span? = none
   for _ in 0..30 {
     latitude = (low + high) / 2.0
-    moon = moon_for(viewpoint_at(latitude, 0.0), span)
+    moon = moon_for(viewpoint_at(latitude, 0.0, trees), span)
     if moon.rises(span).last() is some(start)
         and moon.sets(span).last() is some(end)
         and end - start > 60 {
@@ -81,6 +75,6 @@ test "a graze of just over a minute is listed, and every second of it is right" 
   up = graze else panic("it rises from some of those latitudes")
   expect up.end - up.start <= 62
   for at in up.start - 120..up.end + 120 {
-    expect is_up(viewpoint_at(low, 0.0), at) == (up.start <= at < up.end)
+    expect is_up(viewpoint_at(low, 0.0, trees), at) == (up.start <= at < up.end)
   }
 }

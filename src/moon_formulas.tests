@@ -1,8 +1,7 @@
+import ./fixtures { viewpoint_at }
 import ./model {
-  DrawnDay, DrawnHours, DrawnLatitude, DrawnLongitude, hundredths, moon_tolerance, utc,
+  DrawnDay, DrawnHours, DrawnLatitude, DrawnLongitude, hundredths, is_within, moon_tolerance, utc,
 }
-
-fn is_within(tolerance: F64, a: F64, b: F64) -> Bool { (a - b).abs() <= tolerance }
 
 // Meeus gives it in uniform time.
 fn example_time() -> Instant { utc("1992-04-12T00:00:00Z") - uniform_time_lead }
@@ -38,7 +37,7 @@ test "from the middle of a total eclipse, the Moon is seen on the Sun" {
     ("2186-07-16T15:08:00Z", 7.4, -46.5),
   )
 
-  viewpoint = Viewpoint { latitude, longitude, elevation: 0.0, min_altitude: 0.0 }
+  viewpoint = viewpoint_at(latitude, longitude, 0.0)
   seen = seen_from(viewpoint, utc(time))
   expect seen.center.distance_to(sky.sun(utc(time))) < if time < "2100" { 0.02 } else { 0.1 }
   expect 0.26 < seen.radius < 0.29
@@ -59,7 +58,7 @@ test "the model agrees on its phase, and on how far it's seen from any star" (
   if growth.abs() > 0.02 { expect phase(at).is_waxing == (growth > 0.0) }
 
   (latitude, longitude) = (hundredths(north), hundredths(east))
-  seen = seen_from(Viewpoint { latitude, longitude, elevation: 0.0, min_altitude: 0.0 }, at)
+  seen = seen_from(viewpoint_at(latitude, longitude, 0.0), at)
   star = Direction { right_ascension: 15.0 * hundredths(hours), declination: hundredths(degrees) }
   expect is_within(
     moon_tolerance,

@@ -1,20 +1,17 @@
 import tzdata
+import ./fixtures { night_at }
 import ./model { DrawnDay, DrawnLatitude, DrawnLongitude, date, hundredths, tolerance, utc }
 
-fn night_at(day_text: Str, longitude: F64, zone_name: Str = "UTC") -> Span {
-  night_of(date(day_text), longitude, tzdata.load(zone_name) else panic("that's a zone"))
-}
-
 fn darkness_at(day_text: Str, latitude: F64, longitude: F64) -> Span? {
-  darkness_in(night_at(day_text, longitude), latitude, longitude)
+  darkness_in(night_at(date(day_text), longitude), latitude, longitude)
 }
 
 fn is_within_a_minute(at: Instant, expected: Str) -> Bool { (at - utc(expected)).abs() <= 60 }
 
 test "a night runs from the Sun's transit, which in early November is 16 minutes before noon" {
-  night = night_at("2027-11-03", 0.0)
+  night = night_at(date("2027-11-03"), 0.0)
   expect is_within_a_minute(night.start, "2027-11-03T11:43:35Z")
-  expect night.end == night_at("2027-11-04", 0.0).start
+  expect night.end == night_at(date("2027-11-04"), 0.0).start
 }
 
 test "a night begins on its date by the site's calendar, on both sides of the date line" {
@@ -27,12 +24,12 @@ test "a night begins on its date by the site's calendar, on both sides of the da
   )
 
   clocks = tzdata.load(zone_name) else panic("that's a zone")
-  start = night_at("2027-03-01", longitude, zone_name).start
+  start = night_at(date("2027-03-01"), longitude, zone_name).start
   expect clocks.to_local(Moment.from_seconds(start)).date == date("2027-03-01")
 }
 
 test "180 degrees east and west are one place, and have the same night" {
-  expect night_at("2027-03-01", 180.0) == night_at("2027-03-01", -180.0)
+  expect night_at(date("2027-03-01"), 180.0) == night_at(date("2027-03-01"), -180.0)
 }
 
 test "all year, each date's night starts where the last one ended, so none is lost or repeated" {
@@ -48,7 +45,7 @@ test "all year, each date's night starts where the last one ended, so none is lo
   )
 
   dates = date("2027-01-01").through(date("2027-12-31"))
-  nights = dates.map(night_date => night_at("{night_date}", longitude, zone_name))
+  nights = dates.map(night_date => night_at(night_date, longitude, zone_name))
   for i in 1..nights.size { expect nights[i].start == nights[i - 1].end }
 }
 
@@ -60,12 +57,12 @@ test "London's sky is dark from about 17:57 to 06:00 at midwinter, and never at 
 }
 
 test "at the South Pole it's dark all day in June, and never in December" {
-  expect darkness_at("2027-06-21", -90.0, 0.0) == night_at("2027-06-21", 0.0)
+  expect darkness_at("2027-06-21", -90.0, 0.0) == night_at(date("2027-06-21"), 0.0)
   expect darkness_at("2027-12-21", -90.0, 0.0) is none
 }
 
 fn check_darkness(night_date: time.Date, latitude: F64, longitude: F64) {
-  night = night_of(night_date, longitude, Zone.new_utc())
+  night = night_at(night_date, longitude)
   expect (night.end - night.start - day).abs() <= 31
 
   dark = darkness_in(night, latitude, longitude)
@@ -124,7 +121,7 @@ test "no dark minute is left out, unless it's barely dark and within 6 degrees o
   east: DrawnLongitude,
 ) {
   (latitude, longitude) = (hundredths(north), hundredths(east))
-  night = night_of(time.Date.from_day_number(day_number), longitude, Zone.new_utc())
+  night = night_at(time.Date.from_day_number(day_number), longitude)
   depth = depth_left_out(night, latitude, longitude)
   expect if latitude.abs() <= 84.0 { depth == 0.0 } else { depth < 0.02 }
 }
@@ -133,5 +130,5 @@ test "there, a night can have a second dark stretch, which is left out" {
   (day_text, latitude, longitude) =
     each(("2027-01-25", 89.0, 80.0), ("2026-11-12", 89.94, -56.0), ("2027-01-28", 89.95, -150.0))
 
-  expect 0.0 < depth_left_out(night_at(day_text, longitude), latitude, longitude) < 0.02
+  expect 0.0 < depth_left_out(night_at(date(day_text), longitude), latitude, longitude) < 0.02
 }

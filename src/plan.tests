@@ -1,18 +1,15 @@
 import time
-import zone { Zone }
+import ./fixtures { night_at, viewpoint_at }
 import ./model {
-  DrawnDay, DrawnHours, DrawnLatitude, DrawnLongitude, date, hundredths, moon_tolerance, tolerance,
+  DrawnAltitude, DrawnDay, DrawnHours, DrawnLatitude, DrawnLongitude, date, hundredths,
+  moon_tolerance, tolerance,
 }
 
 const m42 = CatalogObject { name: "M42", ra_hours: 5.5881, dec_degrees: -5.3911 }
 const m13 = CatalogObject { name: "M13", ra_hours: 16.6949, dec_degrees: 36.4613 }
 
-fn viewpoint_at(latitude: F64, longitude: F64, min_altitude: F64) -> Viewpoint {
-  Viewpoint { latitude, longitude, elevation: 0.0, min_altitude }
-}
-
 fn plan_on(night_date: time.Date, viewpoint: Viewpoint, objects: [CatalogObject]) -> Plan {
-  plan_for(viewpoint, night.night_of(night_date, viewpoint.longitude, Zone.new_utc()), objects)
+  plan_for(viewpoint, night_at(night_date, viewpoint.longitude), objects)
 }
 
 test "on a midsummer night that never gets dark, objects have times but no windows" {
@@ -77,8 +74,6 @@ fn check_windows(night_date: time.Date, viewpoint: Viewpoint, object: CatalogObj
     }))
   }
 }
-
-type DrawnAltitude = Int where 0 <= it <= 90
 
 test "the windows are just when the model has a dark sky, with the object above the trees" (
   day_number: DrawnDay,

@@ -3,7 +3,7 @@ import json
 import time
 import tzdata
 import server/scenarios { TestClient }
-import ./model { DrawnDay, DrawnLatitude, hundredths }
+import ./model { DrawnAltitude, DrawnDay, DrawnLatitude, hundredths }
 import ./observers { observer_at }
 import ./replies { SentPlan }
 import ./scenes {
@@ -292,13 +292,12 @@ fn plan_in_every_form(
   replies.read_every_form(member, query, tzdata.load(place.time_zone) else panic("that's a zone"))
 }
 
-type DrawnTrees = Int where 0 <= it <= 90
 type DrawnElevation = Int where -500 <= it <= 9000
 
 test "the page, the sheet and the JSON agree, and keep the rules" (
   place: Place,
   north: DrawnLatitude,
-  trees: DrawnTrees,
+  trees: DrawnAltitude,
   day_number: DrawnDay,
   elevation: DrawnElevation,
 ) {

@@ -1,9 +1,5 @@
 // The expected values are those of the worked examples in Meeus's book.
-import time
-
-fn utc(text: Str) -> Instant { (time.parse(text) else panic("that's a time")).seconds() }
-
-fn is_within(tolerance: F64, a: F64, b: F64) -> Bool { (a - b).abs() <= tolerance }
+import ./model { is_within, utc }
 
 test "sidereal time matches example 12.b" {
   expect is_within(0.00001, sidereal_time(utc("1987-04-10T19:21:00Z")), 128.7378734)

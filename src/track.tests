@@ -1,7 +1,6 @@
 import time
-import zone { Zone }
+import ./fixtures { night_at }
 import ./model { DrawnDay, DrawnHours, DrawnLatitude, DrawnLongitude, hundredths, tolerance }
-import ./night
 
 fn course_at(latitude: F64, declination: F64) -> Course {
   Track { latitude: angle_of(latitude), declination: angle_of(declination), transit: 0 }.course()
@@ -53,7 +52,7 @@ test "the model puts an object on the horizon as it rises and sets, and highest 
     dec_degrees: hundredths(degrees),
   }
 
-  span = night.night_of(time.Date.from_day_number(day_number), longitude, Zone.new_utc())
+  span = night_at(time.Date.from_day_number(day_number), longitude)
   track = track_of(object, latitude, longitude, span)
   expect span.start <= track.transit < span.end
 
