@@ -1,9 +1,17 @@
 // Values that the tests of several modules build. Unlike model.tests, this uses the program's code.
 import time
 import tzdata
+import ./catalog { CatalogObject }
 import ./night
 import ./site { Viewpoint }
 import ./span { Span }
+
+pub const m13 = CatalogObject { name: "M13", ra_hours: 16.6949, dec_degrees: 36.4613 }
+pub const m42 = CatalogObject { name: "M42", ra_hours: 5.5881, dec_degrees: -5.3911 }
+pub const m45 = CatalogObject { name: "M45", ra_hours: 3.7833, dec_degrees: 24.1167 }
+pub const m81 = CatalogObject { name: "M81", ra_hours: 9.9259, dec_degrees: 69.0653 }
+pub const ngc_6946 = CatalogObject { name: "NGC 6946", ra_hours: 20.5812, dec_degrees: 60.1539 }
+pub const tuc_47 = CatalogObject { name: "47 Tuc", ra_hours: 0.4016, dec_degrees: -72.0814 }
 
 pub const hour = 3600
 

@@ -33,7 +33,7 @@ test "an object that can't be in the sky is refused, and the reply says which" {
       ("objects[0].ra_hours", "5.5881", "24"),
       ("objects[0].ra_hours", "5.5881", "-0.1"),
       ("objects[1].dec_degrees", "69.0653", "90.1"),
-      ("objects[2].dec_degrees", "-72.0813", "-90.1"),
+      ("objects[2].dec_degrees", "-72.0814", "-90.1"),
       ("objects[1].name", "M81", ""),
     ] {
       refused = ann.post("/lists", showpieces.replace(good, bad))

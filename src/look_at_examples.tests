@@ -1,22 +1,13 @@
 // The club's own examples of the time to look, through the server, and where the trees overrule it.
 import time { Timestamp }
 import server/scenarios
+import ./fixtures { m13, m42, m81, ngc_6946, tuc_47 }
 import ./observers { observer_at }
-import ./scenes { greenwich, siding_spring, with_moon_distance, with_server }
+import ./scenes { greenwich, list_json, siding_spring, with_moon_distance, with_server }
 
 with scenarios
 
-const targets = `{"name":"Targets","objects":[`
-  + `{"name":"M42","ra_hours":5.5881,"dec_degrees":-5.3911},`
-  + `{"name":"M81","ra_hours":9.9259,"dec_degrees":69.0653},`
-  + `{"name":"M13","ra_hours":16.6949,"dec_degrees":36.4613},`
-  + `{"name":"47 Tuc","ra_hours":0.4016,"dec_degrees":-72.0814}]}`
-
-const fireworks =
-  `{"name":"Fireworks","objects":[{"name":"NGC 6946","ra_hours":20.5812,"dec_degrees":60.1539}]}`
-
-const toucan =
-  `{"name":"Toucan","objects":[{"name":"47 Tuc","ra_hours":0.4016,"dec_degrees":-72.0814}]}`
+const targets = list_json("Targets", [m42, m81, m13, tuc_47])
 
 fn second_before(sent: Timestamp?) -> Timestamp {
   Timestamp.of((sent else panic("that time is sent")).moment() - 1s)
@@ -51,7 +42,7 @@ test "an object waits for the Moon to set, unless it's as far off as its limit" 
 
 test "the nearest transit needn't be the one that's listed" {
   with_server(() => {
-    ann = observer_at(greenwich, fireworks)
+    ann = observer_at(greenwich, list_json("Fireworks", [ngc_6946]))
     plan = ann.plan("2027-01-14")
     expect plan.column("Transit") == ["Thu 13:00"] and plan.column("Look at") == ["Fri 05:59"]
 
@@ -91,7 +82,7 @@ test "on a night that doesn't get dark, no object has a time" {
 
 test "in Australia, the time is as the Moon rises, unless the site ignores any Moon" {
   with_server(() => {
-    ann = observer_at(siding_spring, toucan)
+    ann = observer_at(siding_spring, list_json("Toucan", [tuc_47]))
     expect ann.plan("2027-08-25").column("Look at") == ["Thu 01:26"]
 
     ann.edit_site(`{"max_moon_percent":100}`)

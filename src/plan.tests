@@ -1,12 +1,9 @@
 import time
-import ./fixtures { night_at, viewpoint_at }
+import ./fixtures { m13, m42, night_at, viewpoint_at }
 import ./model {
   DrawnAltitude, DrawnDay, DrawnHours, DrawnLatitude, DrawnLongitude, date, hundredths,
   moon_tolerance, tolerance,
 }
-
-const m42 = CatalogObject { name: "M42", ra_hours: 5.5881, dec_degrees: -5.3911 }
-const m13 = CatalogObject { name: "M13", ra_hours: 16.6949, dec_degrees: 36.4613 }
 
 fn plan_on(night_date: time.Date, viewpoint: Viewpoint, objects: [CatalogObject]) -> Plan {
   plan_for(viewpoint, night_at(night_date, viewpoint.longitude), objects)

@@ -92,7 +92,7 @@ test "a cached plan isn't served once its list is replaced or its site is delete
     path = "/plan.json?{plan_query(site, list)}"
     expect ann.get(path).text_at("objects.2.class") == "never_rises"
 
-    expect ann.put("/lists/{list}", showpieces.replace("-72.0813", "72.0813")).status() == 200
+    expect ann.put("/lists/{list}", showpieces.replace("-72.0814", "72.0814")).status() == 200
     expect ann.get(path).text_at("objects.2.class") == "circumpolar"
 
     expect ann.delete("/sites/{site}").status() == 204

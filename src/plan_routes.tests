@@ -3,15 +3,19 @@ import json
 import time
 import tzdata
 import server/scenarios { TestClient }
+import ./catalog { CatalogObject }
+import ./fixtures { m42, m81 }
 import ./model { DrawnAltitude, DrawnDay, DrawnLatitude, hundredths }
 import ./observers { observer_at }
 import ./replies { SentPlan }
 import ./scenes {
-  add_list, add_site, greenwich, hercules, list_of, low_trees, m42_and_m81, north_pole, plan_query,
+  add_list, add_site, greenwich, hercules, list_json, list_of, low_trees, north_pole, plan_query,
   showpieces, sign_up, with_server,
 }
 
 with scenarios
+
+const m42_and_m81 = list_json("Two objects", [m42, m81])
 
 test "a plan has dusk, dawn, and for each object just the times that its class has" {
   with_server(() => {
@@ -39,7 +43,7 @@ test "a plan has dusk, dawn, and for each object just the times that its class h
         + darkness
         + `],"look_at":"2027-01-08T02:48:00Z"}`
     expect reply.json_at("objects.2")
-      == `{"name":"47 Tucanae","class":"never_rises",`
+      == `{"name":"47 Tuc","class":"never_rises",`
         + `"rise":null,"transit":null,"set":null,"windows":[],`
         + `"moon_distance":62,"moon_free_windows":[],"look_at":null}`
   })
@@ -234,7 +238,7 @@ test "a plan's page links to its sheet, in which names can't be formulas" {
         + ",140°,Thu 19:16 to Fri 01:39,Thu 22:28",
       "'=1+1,09h 55m 33s,69° 04′ N,Circumpolar,—,Fri 02:48,—,Thu 18:11 to Fri 06:02"
         + ",131°,Thu 18:11 to Fri 06:02,Fri 02:48",
-      "47 Tucanae,00h 24m 06s,72° 05′ S,Never rises,—,—,—,None,62°,None,—",
+      "47 Tuc,00h 24m 06s,72° 05′ S,Never rises,—,—,—,None,62°,None,—",
     ]
   })
 }
@@ -261,15 +265,15 @@ table Place  | time_zone: Str       | longitude: F64 {
 
 // Objects from all over the sky.
 fn whole_sky() -> Text {
-  var objects = List<Text>()
+  var objects = List<CatalogObject>()
   for hours in 0..24 by 4 {
     for degrees in [-80, -45, -10, 20, 45, 80] {
-      object = json.object().put("name", "At {hours}h {degrees}")
-      objects.push(object.put("ra_hours", hours).put("dec_degrees", degrees).finish())
+      name = "At {hours}h {degrees}"
+      objects.push(CatalogObject { name, ra_hours: F64(hours), dec_degrees: F64(degrees) })
     }
   }
 
-  `{"name":"Whole sky","objects":[` + objects.join(",") + "]}"
+  list_json("Whole sky", objects)
 }
 
 fn plan_in_every_form(

@@ -1,6 +1,6 @@
 import ./catalog { CatalogObject }
+import ./fixtures { m13, m42, m81, night_at, tuc_47 }
 import ./model { date, utc }
-import ./night
 import ./site { Site }
 
 const greenwich = Site {
@@ -13,17 +13,13 @@ const greenwich = Site {
 }
 
 fn printout_at(site: Site, night_text: Str, objects: [CatalogObject]) -> Printout {
-  span = night.night_of(date(night_text), site.longitude, site.clocks())
+  span = night_at(date(night_text), site.longitude, site.time_zone)
   computed = plan.plan_for(site.viewpoint(), span, objects)
   printout_of(Agenda { site, list_name: "Showpieces", date: date(night_text), plan: computed })
 }
 
 test "a printout gives the night's facts, and leaves out the times that an object doesn't have" {
-  printout = printout_at(greenwich, "2027-01-07", [
-    CatalogObject { name: "M42", ra_hours: 5.5881, dec_degrees: -5.3911 },
-    CatalogObject { name: "M81", ra_hours: 9.9259, dec_degrees: 69.0653 },
-    CatalogObject { name: "47 Tucanae", ra_hours: 0.4016, dec_degrees: -72.0813 },
-  ])
+  printout = printout_at(greenwich, "2027-01-07", [m42, m81, tuc_47])
 
   expect printout.title == "Greenwich, night of Thursday 7 January 2027"
   expect printout.facts.map(((label, text)) => "{label}: {text}") == [
@@ -46,12 +42,11 @@ test "a printout gives the night's facts, and leaves out the times that an objec
       + "|140°|Thu 19:16 to Fri 01:39|Thu 22:28",
     "M81|09h 55m 33s|69° 04′ N|Circumpolar|—|Fri 02:48|—|Thu 18:11 to Fri 06:02"
       + "|131°|Thu 18:11 to Fri 06:02|Fri 02:48",
-    "47 Tucanae|00h 24m 06s|72° 05′ S|Never rises|—|—|—|None|62°|None|—",
+    "47 Tuc|00h 24m 06s|72° 05′ S|Never rises|—|—|—|None|62°|None|—",
   ]
 }
 
 test "a printout lists both of an object's windows, in order" {
-  m13 = CatalogObject { name: "M13", ra_hours: 16.6949, dec_degrees: 36.4613 }
   printout = printout_at(Site { ..greenwich, min_altitude: 10.0 }, "2026-12-10", [m13])
   expect printout.rows[0][7] == "Thu 17:54 to Thu 19:47 and Fri 03:01 to Fri 05:52"
 }

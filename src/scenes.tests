@@ -1,5 +1,8 @@
 // Helpers for the tests that run the real server on a simulated network, disk and clock.
+import json
 import server/scenarios { TestClient, anonymous, as_user }
+import ./catalog { CatalogObject }
+import ./fixtures { m13, m42, m45, m81, tuc_47 }
 import ./main
 
 pub fn with_server(scene: fn()) { scenarios.run(main.main, scene) }
@@ -36,25 +39,26 @@ pub fn add_site(member: TestClient, site: Str = greenwich) -> Text {
   member.post("/sites", site).text_at("id")
 }
 
+// This names the fields for itself, so that the tests notice if the program renames one.
+pub fn list_json(name: Str, objects: [CatalogObject]) -> Text {
+  items = objects.map(object => {
+    json.object()
+      .put("name", object.name)
+      .put("ra_hours", object.ra_hours)
+      .put("dec_degrees", object.dec_degrees)
+      .finish()
+  })
+
+  `{"name":` + json.quote(name) + `,"objects":[` + items.join(",") + "]}"
+}
+
 // From Greenwich, the first rises and sets, the second is circumpolar, and the third never rises.
-pub const showpieces = `{"name":"Showpieces","objects":[`
-  + `{"name":"M42","ra_hours":5.5881,"dec_degrees":-5.3911},`
-  + `{"name":"M81","ra_hours":9.9259,"dec_degrees":69.0653},`
-  + `{"name":"47 Tucanae","ra_hours":0.4016,"dec_degrees":-72.0813}]}`
+pub const showpieces = list_json("Showpieces", [m42, m81, tuc_47])
 
-pub const favorites = `{"name":"Favorites","objects":[`
-  + `{"name":"M42","ra_hours":5.5881,"dec_degrees":-5.3911},`
-  + `{"name":"M81","ra_hours":9.9259,"dec_degrees":69.0653},`
-  + `{"name":"M45","ra_hours":3.7833,"dec_degrees":24.1167},`
-  + `{"name":"47 Tuc","ra_hours":0.4016,"dec_degrees":-72.0814}]}`
-
-pub const m42_and_m81 = `{"name":"Two objects","objects":[`
-  + `{"name":"M42","ra_hours":5.5881,"dec_degrees":-5.3911},`
-  + `{"name":"M81","ra_hours":9.9259,"dec_degrees":69.0653}]}`
+pub const favorites = list_json("Favorites", [m42, m81, m45, tuc_47])
 
 // On 10 December, M13 sinks behind Greenwich's low trees, and is back before dawn.
-pub const hercules =
-  `{"name":"Hercules","objects":[{"name":"M13","ra_hours":16.6949,"dec_degrees":36.4613}]}`
+pub const hercules = list_json("Hercules", [m13])
 
 // The list, with this JSON as the `min_moon_distance` of the object that has this name.
 pub fn with_moon_distance(list: Str, name: Str, limit: Str) -> Text {
@@ -63,10 +67,7 @@ pub fn with_moon_distance(list: Str, name: Str, limit: Str) -> Text {
   list[..close] + `,"min_moon_distance":` + limit + list[close..]
 }
 
-pub fn list_of(size: Size, name: Str = "Survey") -> Text {
-  objects = List.filled(size, `{"name":"M42","ra_hours":5,"dec_degrees":-5}`)
-  `{"name":"` + name + `","objects":[` + objects.join(",") + "]}"
-}
+pub fn list_of(size: Size, name: Str = "Survey") -> Text { list_json(name, List.filled(size, m42)) }
 
 // Returns the new list's id.
 pub fn add_list(member: TestClient, list: Str = showpieces) -> Text {

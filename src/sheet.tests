@@ -1,8 +1,8 @@
-import json
 import server/scenarios
+import ./catalog { CatalogObject }
 import ./observers { Observer, observer_at }
 import ./replies
-import ./scenes { greenwich, plan_query, with_server }
+import ./scenes { greenwich, list_json, plan_query, with_server }
 
 const dates: List<Text> = [
   "Mar 50", "MAR12", "1-Mar", "6 Oct", "Dec 1", "Sept 3", "jan. 7, 2027", "7/Jan/27",
@@ -18,14 +18,8 @@ const numbers_and_formulas: List<Text> = ["1-2", "+40 1234", "=Mar 50", "-1 Mar"
 
 // The site is called "Jan 7", and the list "March 2027".
 fn observer_of(names: [Text]) -> Observer {
-  objects = names.map(name => {
-    json.object().put("name", name).put("ra_hours", 22.9).put("dec_degrees", 60.4).finish()
-  })
-
-  observer_at(
-    greenwich.replace("Greenwich", "Jan 7"),
-    `{"name":"March 2027","objects":[` + objects.join(",") + "]}",
-  )
+  objects = names.map(name => CatalogObject { name, ra_hours: 22.9, dec_degrees: 60.4 })
+  observer_at(greenwich.replace("Greenwich", "Jan 7"), list_json("March 2027", objects))
 }
 
 test "on the sheet, a date, a number or a formula has one apostrophe, and other names have none"

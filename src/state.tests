@@ -1,6 +1,6 @@
 // These tests break each rule in `State.rules` on purpose. The routes never do, so nothing else
 // would notice if a rule were weakened or removed.
-import ./catalog { CatalogObject }
+import ./fixtures { m42 }
 import ./site { Site }
 
 // Returns whether the rules let `user_id` make this edit, starting from a State in which Ann has
@@ -66,9 +66,8 @@ test "a member has at most 100 lists" {
 // Leaves the owner with just these lists.
 fn set_lists(edit state: State, owner: Str, sizes: [Int]) {
   _ = state.lists.remove_range(:under(owner))
-  object = CatalogObject { name: "M42", ra_hours: 5.0, dec_degrees: -5.0 }
   for i, size in sizes {
-    list = ObjectList { name: "Survey", objects: List.filled(size, object) }
+    list = ObjectList { name: "Survey", objects: List.filled(size, m42) }
     state.lists.put((owner, "{i}"), Private(owner, list))
   }
 }
