@@ -2,7 +2,7 @@
 import server/scenarios
 import ./observers { observer_at }
 import ./replies { Printed }
-import ./scenes { favorites, greenwich, plan_query, siding_spring, with_moon_distance, with_server }
+import ./scenes { favorites, greenwich, siding_spring, with_moon_distance, with_server }
 
 with scenarios
 
@@ -13,15 +13,18 @@ test "a waxing Moon leaves each object the part of its window after moonset" {
     ann = observer_at(greenwich)
     plan = ann.plan("2027-01-14")
     expect plan.fact("Moon") == "41% lit, waxing"
-    expect replies.read_json(
-      ann.member,
-      plan_query(ann.site, ann.list, "2027-01-14"),
-    ).moon.up_at_noon
+    expect ann.sent("2027-01-14").moon.up_at_noon
     expect plan.fact("Moonset") == "Thu 23:56" and plan.fact("Moonrise") == "Fri 10:27"
     expect plan.fact("Moonless darkness") == "Thu 23:56 to Fri 05:59"
-    expect plan.rows[0][7..10] == ["Thu 18:48 to Fri 01:12", "74°", "Thu 23:56 to Fri 01:12"]
-    expect plan.rows[1][8..10] == ["97°", "Thu 23:56 to Fri 05:59"]
-    expect plan.cell("47 Tuc", "Class") == "Never rises" and plan.rows[3][8..10] == ["81°", "None"]
+    expect plan.cell("M42", "Viewing windows") == "Thu 18:48 to Fri 01:12"
+    expect plan.cell("47 Tuc", "Class") == "Never rises"
+    for (name, from_moon, moon_free) in [
+      ("M42", "74°", "Thu 23:56 to Fri 01:12"),
+      ("M81", "97°", "Thu 23:56 to Fri 05:59"),
+      ("47 Tuc", "81°", "None"),
+    ] {
+      expect plan.cell(name, "From Moon") == from_moon and plan.moon_free(name) == moon_free
+    }
   })
 }
 
@@ -52,8 +55,9 @@ test "a full Moon bothers every object but those that are as far off as their li
     expect plan.fact("Moonless darkness") == "None" and plan.cell("M45", "From Moon") == "85°"
     expect plan.column("Moon-free windows").all(text => text == "None")
 
-    sent = ann.member.get("/plan.json?{plan_query(ann.site, ann.list, "2027-01-23")}")
-    expect sent.json_at("moonless") == "[]" and sent.body.count(`"moon_free_windows":[]`) == 4
+    sent = ann.sent("2027-01-23")
+    expect sent.moonless.is_empty()
+    expect sent.objects.count(object => object.moon_free_windows.is_empty()) == 4
 
     m42_limited = with_moon_distance(favorites, "M42", "30")
     ann.replace_list(with_moon_distance(m42_limited, "M45", "85"))
