@@ -3,7 +3,9 @@ import time
 import tzdata
 import ./catalog { CatalogObject }
 import ./night
+import ./plan { Plan, plan_for }
 import ./site { Viewpoint }
+import ./sky { Instant }
 import ./span { Span }
 
 pub const m13 = CatalogObject { name: "M13", ra_hours: 16.6949, dec_degrees: 36.4613 }
@@ -17,10 +19,16 @@ pub const hour = 3600
 
 pub fn hours(start: Int, end: Int) -> Span { Span { start: start * hour, end: end * hour } }
 
+pub fn is_in(spans: [Span], at: Instant) -> Bool { spans.any(span => span.start <= at < span.end) }
+
 pub fn viewpoint_at(latitude: F64, longitude: F64, min_altitude: F64) -> Viewpoint {
   Viewpoint { latitude, longitude, elevation: 0.0, min_altitude }
 }
 
 pub fn night_at(night_date: time.Date, longitude: F64, zone_name: Str = "UTC") -> Span {
   night.night_of(night_date, longitude, tzdata.load(zone_name) else panic("that's a zone"))
+}
+
+pub fn plan_on(night_date: time.Date, viewpoint: Viewpoint, objects: [CatalogObject]) -> Plan {
+  plan_for(viewpoint, night_at(night_date, viewpoint.longitude), objects)
 }

@@ -67,6 +67,12 @@ pub fn star_altitude(
   altitude_of(x, y, z, latitude, longitude, at)
 }
 
+// Saemundsson's formula, which goes from true altitude to apparent, as the program's doesn't.
+pub fn seen_altitude(altitude: F64) -> F64 {
+  if altitude < -2.0 { return altitude }
+  altitude + 1.02 / (altitude + 10.3 / (altitude + 5.11)).to_radians().tan() / 60.0
+}
+
 // How far the model's Moon may be from the program's, in degrees. The model is the rougher one.
 pub const moon_tolerance = 0.1
 

@@ -8,7 +8,7 @@ import ./site { PercentLit, Viewpoint }
 import ./sky { Instant }
 import ./span { Span, any_covers, are_apart, are_inside, covers, overlaps }
 import ./track { Angle, Course, Track, horizon }
-import ./windows { is_highest_in, is_up }
+import ./windows { is_up }
 
 pub data Sighting is Json {
   object: CatalogObject,
@@ -52,7 +52,7 @@ spec fn Sighting.has_exact_windows(self, darkness: Span?, transit: Int, half_arc
 }
 
 // The Moon-free windows lie inside the viewing windows, in order and apart.
-fn Sighting.has_sound_moon_free_windows(self) -> Bool {
+pub fn Sighting.has_sound_moon_free_windows(self) -> Bool {
   are_inside(@moon_free_windows, @windows) and are_apart(@moon_free_windows)
 }
 
@@ -70,7 +70,7 @@ pub fn plan_for(viewpoint: Viewpoint, night_span: Span, objects: [CatalogObject]
   claim result.night == night_span and result.sightings.size == objects.size
   claim result.darkness == night.darkness_in(night_span, viewpoint.latitude, viewpoint.longitude)
 
-  spec trees = windows.lowest_usable_altitude(viewpoint.min_altitude, viewpoint.elevation)
+  spec trees = track.lowest_usable_altitude(viewpoint.min_altitude, viewpoint.elevation)
   claim every i, object in objects {
     its_track = track.track_of(object, viewpoint.latitude, viewpoint.longitude, night_span)
     sighting = result.sightings[i]
@@ -96,7 +96,7 @@ pub fn plan_for(viewpoint: Viewpoint, night_span: Span, objects: [CatalogObject]
   }
 
   darkness = night.darkness_in(night_span, viewpoint.latitude, viewpoint.longitude)
-  usable = windows.lowest_usable_altitude(viewpoint.min_altitude, viewpoint.elevation)
+  usable = track.lowest_usable_altitude(viewpoint.min_altitude, viewpoint.elevation)
   tonight = moon.moon_for(viewpoint, night_span)
   moon_center = moon_formulas.seen_from(viewpoint, night_span.middle()).center
   sightings = objects.map(object => {
@@ -137,77 +137,6 @@ fn sighting_of(
   is_bothered = tonight.bothers(max_moon_percent, moon_distance, object.min_moon_distance)
   moon_free_windows = if is_bothered { overlaps(found, tonight.down) } else { found }
   Sighting { object, course: path.course(), windows: found, moon_distance, moon_free_windows }
-}
-
-// The one time to look at the object: when it's highest, and free of the Moon if it ever is. This
-// chooses from its windows, and not from all of the darkness, so it's never behind the trees.
-pub fn Sighting.look_at(self) -> Instant? {
-  claim if @has_sound_moon_free_windows() {
-    (result is none) == (@course is :never_rises or @windows.is_empty())
-  }
-
-  claim if result is some(best) {
-    @course.transit() is some(listed)
-      and if @moon_free_windows.is_empty() {
-        is_highest_in(@windows, listed, best)
-      } else {
-        is_highest_in(@moon_free_windows, listed, best)
-      }
-  }
-
-  transit = try @course.transit()
-  windows.highest_in(@moon_free_windows, transit) else windows.highest_in(@windows, transit)
-}
-
-// In any plan, even one from the cache, nobody is sent to look in twilight or outside a window.
-pub proof fn times_to_look_are_in_view(plan: Plan, i: Size) {
-  require i < plan.sightings.size
-
-  spec sighting = plan.sightings[i]
-  claim (sighting.look_at() is none) == sighting.windows.is_empty()
-  claim if sighting.look_at() is some(at) {
-    plan.darkness is some(dark) and covers(dark, at) and any_covers(sighting.windows, at)
-  }
-}
-
-// This is the club's rule in its own terms, which say nothing of windows or trees.
-spec fn Plan.is_highest_in_the_dark(self, is_bothered: Bool, transit: Int, at: Int) -> Bool {
-  if is_bothered and not @moonless.is_empty() {
-    is_highest_in(@moonless, transit, at)
-  } else {
-    @darkness is some(dark) and is_highest_in([dark], transit, at)
-  }
-}
-
-// Whenever the second that the club's rule picks is in a viewing window, it's the time to look.
-pub proof fn times_to_look_follow_the_rule(
-  viewpoint: Viewpoint,
-  night_span: Span,
-  objects: [CatalogObject],
-  plan: Plan,
-  i: Size,
-  at: Instant,
-) {
-  require identical(plan, plan_for(viewpoint, night_span, objects)) and i < plan.sightings.size
-
-  spec sighting = plan.sightings[i]
-  spec is_bothered = plan.moon.percent_lit > viewpoint.max_moon_percent
-    and not (sighting.object.min_moon_distance is some(limit) and sighting.moon_distance >= limit)
-  claim if sighting.course.transit() is some(transit)
-      and plan.is_highest_in_the_dark(is_bothered, transit, at)
-      and any_covers(sighting.windows, at) {
-    sighting.look_at() == at
-  }
-
-  prove every second: Int {
-    any_covers(sighting.moon_free_windows, second)
-      == (any_covers(sighting.windows, second)
-        and (not is_bothered or any_covers(plan.moonless, second)))
-  }
-
-  prove if sighting.moon_free_windows.first() is some(free) {
-    any_covers(sighting.moon_free_windows, free.start)
-  }
 }
 
 // There's no dusk if it never gets dark, or if it's already dark at noon.

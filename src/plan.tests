@@ -1,12 +1,8 @@
 import time
-import ./fixtures { m13, m42, night_at, viewpoint_at }
+import ./fixtures { is_in, m13, m42, plan_on, viewpoint_at }
 import ./model {
   DrawnAltitude, DrawnDay, DrawnHours, DrawnLatitude, DrawnLongitude, date, hundredths,
   moon_tolerance, tolerance,
-}
-
-fn plan_on(night_date: time.Date, viewpoint: Viewpoint, objects: [CatalogObject]) -> Plan {
-  plan_for(viewpoint, night_at(night_date, viewpoint.longitude), objects)
 }
 
 test "on a midsummer night that never gets dark, objects have times but no windows" {
@@ -39,12 +35,6 @@ test "a plan reads back from JSON, unless a window has strayed into twilight" {
   expect json.try_decode<Plan>(strayed) is none
 }
 
-// Saemundsson's formula, which goes from true altitude to apparent, as the program's doesn't.
-fn seen_altitude(altitude: F64) -> F64 {
-  if altitude < -2.0 { return altitude }
-  altitude + 1.02 / (altitude + 10.3 / (altitude + 5.11)).to_radians().tan() / 60.0
-}
-
 fn check_windows(night_date: time.Date, viewpoint: Viewpoint, object: CatalogObject) {
   Viewpoint { latitude, longitude, min_altitude, .. } = viewpoint
   plan = plan_on(night_date, viewpoint, [object])
@@ -55,7 +45,7 @@ fn check_windows(night_date: time.Date, viewpoint: Viewpoint, object: CatalogObj
 
   for at in times.filter(at => plan.night.start <= at < plan.night.end) {
     altitude = model.star_altitude(object.ra_hours, object.dec_degrees, latitude, longitude, at)
-    above_trees = seen_altitude(altitude) - min_altitude
+    above_trees = model.seen_altitude(altitude) - min_altitude
     past_twilight = -18.0 - model.sun_altitude(latitude, longitude, at)
     if found.any(window => window.start <= at < window.end) {
       expect above_trees > -tolerance and past_twilight > -tolerance
@@ -99,8 +89,6 @@ test "that holds all over the sky, from the equator to the poles" {
     }
   }
 }
-
-fn is_in(spans: [Span], at: Instant) -> Bool { spans.any(span => span.start <= at < span.end) }
 
 // Each limit is drawn around the number that it's compared with, so that ties are common.
 type DrawnMargin = Int where -1 <= it <= 1
@@ -157,98 +145,4 @@ test "in the polar night, a Moon that rises and sets splits the darkness and a w
   plan = plan_on(date("2026-12-16"), viewpoint_at(85.0, 0.0, 20.0), [m13])
   expect plan.sightings[0].windows == [plan.night]
   expect plan.moonless.size == 2 and plan.sightings[0].moon_free_windows == plan.moonless
-}
-
-fn seconds_from_transit(sighting: Sighting, at: Instant) -> Int {
-  transit = sighting.course.transit() else panic("it rises")
-  [-1, 0, 1].map(turn => (at - transit - turn * 86_164).abs()).min() else panic("there are three")
-}
-
-// Tries every second, in order.
-fn nearest_to_transit(sighting: Sighting, spans: [Span]) -> Instant? {
-  var best: Instant? = none, least = Int.max_value()
-  for span in spans {
-    for at in span.start..span.end {
-      distance = seconds_from_transit(sighting, at)
-      if distance < least { (best, least) = (at, distance) }
-    }
-  }
-
-  best
-}
-
-// The time to look as the club worded it, which takes no account of the trees.
-fn highest_in_the_dark(plan: Plan, sighting: Sighting, max_moon_percent: Int) -> Instant? {
-  dark = try plan.darkness
-  if sighting.course is :never_rises { return none }
-
-  is_bothered = plan.moon.percent_lit > max_moon_percent
-    and not (sighting.object.min_moon_distance is some(limit) and sighting.moon_distance >= limit)
-  if is_bothered and not plan.moonless.is_empty() {
-    nearest_to_transit(sighting, plan.moonless)
-  } else {
-    nearest_to_transit(sighting, [dark])
-  }
-}
-
-fn check_look_at(night_date: time.Date, viewpoint: Viewpoint, object: CatalogObject) {
-  Viewpoint { latitude, longitude, min_altitude, max_moon_percent, .. } = viewpoint
-  plan = plan_on(night_date, viewpoint, [object])
-  sighting = plan.sightings[0]
-  wanted = highest_in_the_dark(plan, sighting, max_moon_percent)
-  is_hidden = wanted is some(at) and not is_in(sighting.windows, at)
-  if not is_hidden {
-    expect sighting.look_at() == wanted
-  } else if sighting.moon_free_windows.is_empty() {
-    expect sighting.look_at() == nearest_to_transit(sighting, sighting.windows)
-  } else {
-    expect sighting.look_at() == nearest_to_transit(sighting, sighting.moon_free_windows)
-  }
-
-  // The model has it above the trees in a dark sky, and no higher while it's free of the Moon.
-  chosen = sighting.look_at() else return
-  peak = model.star_altitude(object.ra_hours, object.dec_degrees, latitude, longitude, chosen)
-  expect seen_altitude(peak) > min_altitude - tolerance
-  expect model.sun_altitude(latitude, longitude, chosen) < -18.0 + tolerance
-  for free in sighting.moon_free_windows {
-    for at in free.start..free.end by 300 {
-      altitude = model.star_altitude(object.ra_hours, object.dec_degrees, latitude, longitude, at)
-      expect altitude < peak + tolerance
-    }
-  }
-}
-
-test "the time to look is the one that a search of every second finds, unless trees hide that" (
-  day_number: DrawnDay,
-  north: DrawnLatitude,
-  east: DrawnLongitude,
-  trees: DrawnAltitude,
-  hours: DrawnHours,
-  degrees: DrawnLatitude,
-  max_moon_percent: PercentLit,
-  min_moon_distance: MoonDistance?,
-) {
-  check_look_at(
-    time.Date.from_day_number(day_number),
-    Viewpoint { ..viewpoint_at(hundredths(north), hundredths(east), F64(trees)), max_moon_percent },
-    CatalogObject {
-      name: "x",
-      ra_hours: hundredths(hours),
-      dec_degrees: hundredths(degrees),
-      min_moon_distance,
-    },
-  )
-}
-
-test "that holds all over the sky, with the Moon setting, rising, and both in the polar night" {
-  (latitude, night_text) = each((51.5, "2027-01-17"), (-31.3, "2027-08-25"), (85.0, "2026-12-16"))
-  for hours in 0..24 by 3 {
-    for degrees in [-60.0, 0.0, 20.0, 60.0] {
-      check_look_at(date(night_text), viewpoint_at(latitude, 0.0, 20.0), CatalogObject {
-        name: "x",
-        ra_hours: F64(hours),
-        dec_degrees: degrees,
-      })
-    }
-  }
 }

@@ -2,6 +2,7 @@
 import json { Json }
 import time { Timestamp }
 import ./agenda { Agenda }
+import ./look_at { time_to_look }
 import ./moon { Moon }
 import ./plan { Sighting }
 import ./sky { Instant }
@@ -125,7 +126,7 @@ pub fn response_for(agenda: Agenda) -> PlanResponse {
   claim result.objects.size == plan.sightings.size
     and every i, sighting in plan.sightings { result.objects[i].shows(sighting) }
   claim every i, sighting in plan.sightings {
-    is_time_if_any(result.objects[i].look_at, sighting.look_at())
+    is_time_if_any(result.objects[i].look_at, time_to_look(sighting))
   }
 
   claim if fits_timestamp(plan.night.start) and fits_timestamp(plan.night.end) {
@@ -157,7 +158,7 @@ fn moon_response(moon: Moon, night: Span) -> MoonResponse {
 
 fn object_response(sighting: Sighting) -> ObjectResponse {
   claim result.shows(sighting)
-  claim is_time_if_any(result.look_at, sighting.look_at())
+  claim is_time_if_any(result.look_at, time_to_look(sighting))
   claim result.class == sighting.course.class()
   claim (result.rise is not none) == (result.class is :rises_and_sets)
   claim (result.set is not none) == (result.class is :rises_and_sets)
@@ -171,7 +172,7 @@ fn object_response(sighting: Sighting) -> ObjectResponse {
     windows: sighting.windows.map(span_response),
     moon_distance: sighting.moon_distance,
     moon_free_windows: sighting.moon_free_windows.map(span_response),
-    look_at: sighting.look_at().map(timestamp),
+    look_at: time_to_look(sighting).map(timestamp),
   }
 }
 

@@ -1,6 +1,7 @@
 // A plan in words and local times, as the page and the sheet both show it.
 import zone { Zone }
 import ./agenda { Agenda }
+import ./look_at { time_to_look }
 import ./plan { Plan, Sighting }
 import ./sky { Instant }
 import ./span { Span }
@@ -113,7 +114,7 @@ fn row_of(sighting: Sighting, clock: WallClock) -> List<Text> {
       sighting.moon_free_windows.map(window => clock.show_span(window)).join(" and ")
     }
 
-  claim result[10] == if sighting.look_at() is some(at) { clock.show(at) } else { "—" }
+  claim result[10] == if time_to_look(sighting) is some(at) { clock.show(at) } else { "—" }
 
   Sighting { object, course, windows, moon_distance, moon_free_windows } = sighting
   [
@@ -127,7 +128,7 @@ fn row_of(sighting: Sighting, clock: WallClock) -> List<Text> {
     clock.show_spans(windows),
     "{moon_distance}°",
     clock.show_spans(moon_free_windows),
-    clock.show_if_any(sighting.look_at()),
+    clock.show_if_any(time_to_look(sighting)),
   ]
 }
 

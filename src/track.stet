@@ -1,8 +1,9 @@
 // The circle that an object follows across a site's sky, and when it rises, transits and sets.
+// This allows for the air's refraction, both at the horizon and at the top of the trees.
 import json { Json }
 import math { pi }
 import ./catalog { CatalogObject }
-import ./site { Latitude, Longitude }
+import ./site { Elevation, Latitude, Longitude, MinAltitude }
 import ./sky { Direction, Instant }
 import ./span { Span }
 
@@ -22,6 +23,17 @@ pub type HalfArc = Int where 0 <= it <= sidereal_day / 2
 
 pub fn angle_of(degrees: F64) -> Angle {
   (degrees * 1e6).round().to_int(-right_angle, right_angle) else panic("it's within a right angle")
+}
+
+// The true altitude at which an object is seen to clear the trees. The air lifts it a little, and
+// less at a high site, where the air is thin. It's never below the altitude of rising and setting.
+pub fn lowest_usable_altitude(min_altitude: MinAltitude, elevation: Elevation) -> Angle {
+  claim result >= horizon
+
+  // Bennett's formula (Meeus, chapter 16) is for sea level, and is a hair under 0 at the zenith.
+  sea_level_lift = 1.0 / (min_altitude + 7.31 / (min_altitude + 4.4)).to_radians().tan() / 60.0
+  air_pressure = (-elevation / 8435.0).exp()
+  max(angle_of(min_altitude - max(sea_level_lift, 0.0) * air_pressure), horizon)
 }
 
 // `declination` is the one on that night, and `transit` is the one nearest to the night's middle.

@@ -29,6 +29,14 @@ test "on the equator, an object overhead is up for half a turn and four and a ha
   expect course_at(0.0, 0.0) == :rises_and_sets(-21_677, 0, 21_677)
 }
 
+test "the air lifts an object over the trees, and less on a mountain" {
+  // Refraction tables give 5.3 minutes of arc at 10 degrees, and 0.6 times that at 4,200 m.
+  expect (lowest_usable_altitude(10.0, 0.0) - 9_911_000).abs() < 2_000
+  expect (lowest_usable_altitude(10.0, 4200.0) - 9_946_000).abs() < 2_000
+  expect lowest_usable_altitude(0.0, -500.0) == horizon
+  expect lowest_usable_altitude(90.0, 0.0) == 90_000_000
+}
+
 test "every track has a half arc, even where it grazes an altitude" (
   track: Track,
   altitude: Angle,
