@@ -1,8 +1,12 @@
 import time
-import ./fixtures { night_at, viewpoint_at }
-import ./model { DrawnDay, DrawnLatitude, DrawnLongitude, date, hundredths, moon_tolerance, utc }
+import ./catalog { CatalogObject }
+import ./fixtures { is_in, m13, night_at, plan_on, viewpoint_at }
+import ./model {
+  DrawnDay, DrawnHours, DrawnLatitude, DrawnLongitude, date, hundredths, moon_tolerance,
+}
+import ./plan { Sighting }
 
-// Each site here has trees, which must make no difference to the Moon.
+// Trees must make no difference to when the Moon is up, so the tests of that have some.
 const trees = 20.0
 
 // Goes through the night as a reader would, from noon by way of each rise and set.
@@ -77,4 +81,61 @@ test "a graze of just over a minute is listed, and every second of it is right" 
   for at in up.start - 120..up.end + 120 {
     expect is_up(viewpoint_at(low, 0.0, trees), at) == (up.start <= at < up.end)
   }
+}
+
+// Each limit is drawn around the number that it's compared with, so that ties are common.
+type DrawnMargin = Int where -1 <= it <= 1
+
+test "an object is Moon-free just when it's in view and the model has no Moon up that bothers it" (
+  day_number: DrawnDay,
+  north: DrawnLatitude,
+  east: DrawnLongitude,
+  hours: DrawnHours,
+  degrees: DrawnLatitude,
+  percent_margin: DrawnMargin,
+  distance_margin: DrawnMargin?,
+) {
+  (latitude, longitude) = (hundredths(north), hundredths(east))
+  (ra_hours, dec_degrees) = (hundredths(hours), hundredths(degrees))
+  (night_date, viewpoint) =
+    (time.Date.from_day_number(day_number), viewpoint_at(latitude, longitude, 0.0))
+  object = CatalogObject { name: "x", ra_hours, dec_degrees }
+  plain = plan_on(night_date, viewpoint, [object])
+  (percent, distance) = (plain.moon.percent_lit, plain.sightings[0].moon_distance)
+  middle = (plain.night.start + plain.night.end) / 2
+  modeled = model.moon_distance(ra_hours, dec_degrees, latitude, longitude, middle)
+  expect (F64(distance) - modeled).abs() < 0.5 + moon_tolerance
+
+  max_moon_percent = (percent + percent_margin).clamp(0, 100)
+  min_moon_distance = distance_margin.map(margin => MoonDistance((distance + margin).clamp(0, 180)))
+  plan = plan_on(night_date, Viewpoint { ..viewpoint, max_moon_percent }, [
+    CatalogObject { ..object, min_moon_distance },
+  ])
+
+  Sighting { windows: viewing, moon_free_windows: free, .. } = plan.sightings[0]
+  expect viewing == plain.sightings[0].windows and plan.moonless == plain.moonless
+
+  is_harmless =
+    percent <= max_moon_percent or (min_moon_distance is some(limit) and distance >= limit)
+  var times =
+    (free + plan.moonless).flat_map(span => [span.start - 1, span.start, span.end - 1, span.end])
+  for at in plan.night.start..plan.night.end by 300 { times.push(at) }
+  for at in times {
+    clearance = model.moon_clearance(latitude, longitude, at)
+    (may_be_down, may_be_up) = (clearance < moon_tolerance, clearance > -moon_tolerance)
+    if is_in(free, at) {
+      expect is_in(viewing, at) and (is_harmless or may_be_down)
+    } else {
+      expect not is_in(viewing, at) or (may_be_up and not is_harmless)
+    }
+
+    is_dark = plan.darkness is some(dark) and dark.start <= at < dark.end
+    expect if is_in(plan.moonless, at) { is_dark and may_be_down } else { not is_dark or may_be_up }
+  }
+}
+
+test "in the polar night, a Moon that rises and sets splits the darkness and a window in two" {
+  plan = plan_on(date("2026-12-16"), viewpoint_at(85.0, 0.0, 20.0), [m13])
+  expect plan.sightings[0].windows == [plan.night]
+  expect plan.moonless.size == 2 and plan.sightings[0].moon_free_windows == plan.moonless
 }
