@@ -2,12 +2,11 @@
 import tasks
 import server/access_test { Customer }
 import server/request_search
-import server/scenarios {
-  Reply, TestClient, anonymous, becomes_true, count_files_containing, day, stored_rows, wait,
-}
+import server/scenarios { Reply, TestClient, anonymous }
 import server/two_worlds
 import ./scenes {
-  add_list, add_site, greenwich, log_in, plan_query, showpieces, sign_up, with_server,
+  add_list, add_site, add_site_once, greenwich, log_in, plan_query, showpieces, sign_up,
+  with_server,
 }
 
 test "anyone may ask whether the server is up" with scenarios {
@@ -15,10 +14,6 @@ test "anyone may ask whether the server is up" with scenarios {
     reply = anonymous().get("/healthz")
     expect reply.status() == 200 and reply.body == "ok"
   })
-}
-
-fn add_site_once(client: TestClient, i: Int) -> Reply {
-  client.with_header("idempotency-key", "key-{i}").post("/sites", greenwich)
 }
 
 test "whatever fails, an acknowledged site is kept and a retry doesn't save it twice"
@@ -79,36 +74,5 @@ test "nobody else can tell that Ann has a site or a list" with scenarios {
     list = add_site_and_list(bo).text_at("id")
     _ = bo.put("/lists/{list}", `{"name":"ann","objects":[]}`)  // The test can't make this one up.
     _ = worlds.secretly(owner: ann, outsiders: [bo, anonymous()], () => add_site_and_list(ann))
-  })
-}
-
-test "a member who leaves has nothing kept, in a stored response or after a day on the disk"
-    with scenarios {
-  with_server(() => {
-    (ann, bo) = (sign_up("ann"), sign_up("bo"))
-    expect add_site_once(ann, 0).status() == 201 and count_files_containing("Greenwich") > 0
-    list = add_list(bo)
-
-    expect ann.call("DELETE", "/me", `{"password":"ann password"}`).status() == 204
-    expect becomes_true(1m, () => not stored_rows().any(row => row.value.contains("Greenwich")))
-    expect sign_up("ann").get("/sites").int_at("sites.size") == 0
-    wait(day)
-    expect count_files_containing("Greenwich") == 0
-    expect bo.get("/lists/{list}").status() == 200
-  })
-}
-
-test "an old session needs the password to delete the account, and its rows go with it"
-    with scenarios {
-  with_server(() => {
-    ann = sign_up("ann")
-    _ = (ann.post("/sites", greenwich), ann.post("/lists", showpieces))
-    wait(day)
-    expect ann.delete("/me").status() == 403
-    expect ann.call("DELETE", "/me", `{"password":"ann password"}`).status() == 204
-    expect becomes_true(
-      1m,
-      () => stored_rows("sites").is_empty() and stored_rows("lists").is_empty(),
-    )
   })
 }

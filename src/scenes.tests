@@ -1,6 +1,6 @@
 // Helpers for the tests that run the real server on a simulated network, disk and clock.
 import json
-import server/scenarios { TestClient, anonymous, as_user }
+import server/scenarios { Reply, TestClient, anonymous, as_user }
 import ./catalog { CatalogObject }
 import ./fixtures { m13, m42, m45, m81, tuc_47 }
 import ./main
@@ -37,6 +37,11 @@ pub fn with_moon_limit(limit: Str) -> Text {
 // Returns the new site's id.
 pub fn add_site(member: TestClient, site: Str = greenwich) -> Text {
   member.post("/sites", site).text_at("id")
+}
+
+// Asking again with the same `i` is a retry.
+pub fn add_site_once(client: TestClient, i: Int) -> Reply {
+  client.with_header("idempotency-key", "key-{i}").post("/sites", greenwich)
 }
 
 // This names the fields for itself, so that the tests notice if the program renames one.

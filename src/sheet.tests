@@ -2,7 +2,55 @@ import server/scenarios
 import ./catalog { CatalogObject }
 import ./observers { Observer, observer_at }
 import ./replies
-import ./scenes { greenwich, list_json, plan_query, with_server }
+import ./scenes {
+  add_list, add_site, greenwich, list_json, plan_query, showpieces, sign_up, with_server,
+}
+
+test "a plan's page links to its sheet, in which names can't be formulas" with scenarios {
+  with_server(() => {
+    ann = sign_up("ann")
+    query = plan_query(add_site(ann), add_list(ann, showpieces.replace("M81", "=1+1")))
+    expect ann.get("/plan?{query}").contains("/plan.csv?{query}")
+
+    reply = ann.get("/plan.csv?{query}")
+    expect reply.header("content-type") == "text/csv; charset=utf-8"
+    expect reply.header("content-disposition")
+      .contains(`attachment; filename="plan-2027-01-07.csv"`)
+    expect reply.body.starts_with("\u{feff}")  // Excel needs this mark, which `lines` skips.
+    expect reply.body.replace(`"`, "").lines() == [
+      "Plan,Greenwich, night of Thursday 7 January 2027,,,,,,,,,",
+      "List,Showpieces,,,,,,,,,",
+      "Position,51.4769° N, 0.0005° W,,,,,,,,,",
+      "Elevation,46 m,,,,,,,,,",
+      "Minimum altitude,20°,,,,,,,,,",
+      "Time zone,Europe/London (GMT unless marked),,,,,,,,,",
+      "Astronomical dusk,Thu 18:11,,,,,,,,,",
+      "Astronomical dawn,Fri 06:02,,,,,,,,,",
+      "Moon,0% lit, waxing,,,,,,,,,",
+      "Moonrise,Fri 08:47,,,,,,,,,",
+      "Moonset,Thu 15:29,,,,,,,,,",
+      "Moonless darkness,Thu 18:11 to Fri 06:02,,,,,,,,,",
+      "Moon ignored up to,0% lit,,,,,,,,,",
+      ",,,,,,,,,,",
+      "Object,RA (J2000),Dec (J2000),Class,Rise,Transit,Set,Viewing windows,From Moon"
+        + ",Moon-free windows,Look at",
+      "M42,05h 35m 17s,05° 23′ S,Rises and sets,Thu 16:52,Thu 22:28,Fri 04:03,Thu 19:16 to Fri 01:39"
+        + ",140°,Thu 19:16 to Fri 01:39,Thu 22:28",
+      "'=1+1,09h 55m 33s,69° 04′ N,Circumpolar,—,Fri 02:48,—,Thu 18:11 to Fri 06:02"
+        + ",131°,Thu 18:11 to Fri 06:02,Fri 02:48",
+      "47 Tuc,00h 24m 06s,72° 05′ S,Never rises,—,—,—,None,62°,None,—",
+    ]
+  })
+}
+
+test "the sheet for a site below sea level has no stray apostrophe" with scenarios {
+  with_server(() => {
+    ann = sign_up("ann")
+    site = add_site(ann, greenwich.replace(`"elevation":46`, `"elevation":-430`))
+    sheet = ann.get("/plan.csv?{plan_query(site, add_list(ann))}").body
+    expect sheet.contains("430 m") and not sheet.contains("'")
+  })
+}
 
 const dates: List<Text> = [
   "Mar 50", "MAR12", "1-Mar", "6 Oct", "Dec 1", "Sept 3", "jan. 7, 2027", "7/Jan/27",
