@@ -40,7 +40,7 @@ test "the Moon is up just when the model's is" (
   check_moon(time.Date.from_day_number(day_number), viewpoint)
 }
 
-test "that holds through a month near a pole, where it skims the horizon" {
+test "the Moon agrees with the model through a month near a pole, where it skims the horizon" {
   latitude = each(66.0, 78.22, 88.5, -90.0)
   for night_date in date("2026-12-05").through(date("2027-01-03")) {
     check_moon(night_date, viewpoint_at(latitude, 15.63, trees))

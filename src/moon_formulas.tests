@@ -13,11 +13,11 @@ test "the Moon's place matches Meeus's example 47.a" {
   expect is_within(30.0, place.distance, 368_409.7)
 }
 
-test "its phase matches example 48.a" {
+test "the Moon's phase matches Meeus's example 48.a" {
   expect is_within(0.0002, phase(example_time()).lit, 0.6786) and phase(example_time()).is_waxing
 }
 
-test "it begins to wax at the new Moon of example 49.a, and to wane at the eclipse of January 2019" {
+test "the Moon begins to wax in Meeus's example 49.a, and to wane at the eclipse of January 2019" {
   (new, full) = (utc("1977-02-18T03:36:54Z"), utc("2019-01-21T05:16:00Z"))
   expect not phase(new - 180).is_waxing and phase(new + 180).is_waxing
   expect phase(full - 180).is_waxing and not phase(full + 180).is_waxing
@@ -43,7 +43,7 @@ test "from the middle of a total eclipse, the Moon is seen on the Sun" {
   expect 0.26 < seen.radius < 0.29
 }
 
-test "the model agrees on its phase, and on how far it's seen from any star" (
+test "the model agrees on the Moon's phase, and on how far it's seen from any star" (
   day_number: DrawnDay,
   hour: DrawnHours,
   north: DrawnLatitude,

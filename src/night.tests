@@ -90,7 +90,7 @@ test "it's dark just when the model's Sun is 18 degrees down" (
   check_darkness(time.Date.from_day_number(day_number), hundredths(latitude), hundredths(longitude))
 }
 
-test "that holds through the weeks when darkness comes and goes near a pole" {
+test "the darkness agrees with the model through the weeks when it comes and goes near a pole" {
   latitude = each(78.2, 84.6, 89.0, 89.9, 89.97, 90.0)
   for night_date in date("2026-11-08").through(date("2026-11-20"))
       + date("2027-01-22").through(date("2027-02-03")) {
@@ -126,7 +126,7 @@ test "no dark minute is left out, unless it's barely dark and within 6 degrees o
   expect if latitude.abs() <= 84.0 { depth == 0.0 } else { depth < 0.02 }
 }
 
-test "there, a night can have a second dark stretch, which is left out" {
+test "near a pole, a night can have a second dark stretch, which is left out" {
   (day_text, latitude, longitude) =
     each(("2027-01-25", 89.0, 80.0), ("2026-11-12", 89.94, -56.0), ("2027-01-28", 89.95, -150.0))
 

@@ -265,7 +265,7 @@ test "the page, the sheet and the JSON agree, and keep the rules" (
   })
 }
 
-test "that holds of objects with two windows, when the clocks change, and in the polar night" {
+test "every form agrees on objects with two windows, when clocks change and in the polar night" {
   with_server(() => {
     ann = sign_up("ann")
     for (place, latitude, night) in [

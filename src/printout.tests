@@ -86,7 +86,7 @@ test "a time is shown at the nearest minute, and a half rounds up" {
   expect clock.show(utc("2027-01-07T23:59:30Z")) == "Fri 00:00"
 }
 
-test "that's the site's minute, even when Dublin's clocks were 25:21 behind Greenwich's" {
+test "times round to the site's minute, even when Dublin's clocks were 25:21 behind Greenwich's" {
   dublin = Site { ..greenwich, time_zone: "Europe/Dublin" }.clocks()
   clock = WallClock.new(dublin, utc("1910-01-07T12:00:00Z"))
   expect clock.show(utc("1910-01-07T20:25:50Z")) == "Fri 20:00"

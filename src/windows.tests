@@ -75,7 +75,7 @@ test "the windows are just when the model has a dark sky, with the object above 
   )
 }
 
-test "that holds all over the sky, from the equator to the poles" {
+test "the windows agree with the model all over the sky, from the equator to the poles" {
   (latitude, trees) = each((0.0, 0.0), (-33.9, 30.0), (51.5, 20.0), (69.6, 0.0), (89.9, 20.0))
   for hours in 0..24 by 3 {
     for degrees in [-90.0, -60.0, -20.0, 0.0, 20.0, 60.0, 89.3] {
