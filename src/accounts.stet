@@ -12,7 +12,8 @@ import ./state { database, State }
 
 pub fn add_routes(edit router: http.Router<Text>) {
   // These routes leave every change to server/members. One of their own could remove a member's
-  // account or rows with no look at the password.
+  // account or rows with no look at the password. The other claims on leaving are in `leave` and
+  // at the top of main.stet.
   claim never uses saved_state.Database.write
   claim never uses saved_state.Database.change
 
@@ -55,6 +56,8 @@ fn log_out(caller: SignedIn<Text>, request: Request) -> Response {
 
 // This can't be undone, so it takes the password, however lately the member logged in.
 fn leave(caller: SignedIn<Text>, request: Request) -> Response {
+  // The password that's checked is the one that was sent. The claims in `add_routes` and at the top
+  // of main.stet rule out the ways round that check.
   claim before members.delete_account(_, _, checked) {
     last account.password_if_sent returned sent and identical(checked, sent)
   }

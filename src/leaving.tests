@@ -1,4 +1,5 @@
-// Leaving the club: that it takes the password, and that nothing is kept.
+// Leaving the club: that it takes the password, and that nothing is kept. The claims on
+// leaving begin at the top of main.stet.
 import json
 import server/scenarios {
   Reply, TestClient, becomes_true, count_files_containing, day, kill, move_clock, start,

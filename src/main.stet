@@ -39,10 +39,16 @@ claim never uses members.sign_up_with_identity
 claim never uses members.add_admin_from_env
 claim never uses members.add_admin_from_env_with
 
-// An account is only removed by the route for leaving, and only inside the call that checks its
-// password, however lately the member logged in.
+// An account is never deleted without its password. That takes the next four claims, which cover
+// the whole program, and those on `add_routes` and `leave` in accounts.stet, which cover the route.
+// The tests are in leaving.tests. First, only the route for leaving removes an account.
 claim never uses members.remove_account except [accounts.leave]
+
+// It's the `inside` that forbids something here. Each removal has to be made during a call of
+// `delete_account`, which checks the password. Nothing more is asked of it, so the body is `true`.
 claim before members.remove_account inside members.delete_account { true }
+
+// `delete_account` asks for the password however lately the member logged in.
 claim before members.delete_account(password_grace: grace) { grace == 0s }
 
 // Replacing or clearing the password first would get round that check.
