@@ -1,7 +1,7 @@
 // A night's Moon at a site: when it's up, how full it is, and which objects it bothers.
 // Its place and phase at any one moment come from moon_formulas.stet.
 import json { Json }
-import ./catalog { MoonDistance }
+import ./catalog { CatalogObject, MoonDistance }
 import ./moon_formulas
 import ./site { PercentLit, Viewpoint }
 import ./sky { Direction, Instant }
@@ -142,17 +142,35 @@ pub fn Moon.sets(self, night: Span) -> List<Instant> {
   @down.map(stretch => stretch.start).filter(at => at > night.start)
 }
 
-pub fn rounded_distance(center: Direction, object: Direction) -> MoonDistance {
-  center.distance_to(object).round().to_int(0, 180) else panic("it's at most half a turn")
+// All that decides which objects a night's Moon bothers at a site, and when.
+pub type Moonlight {
+  pub readonly moon: Moon,
+  pub readonly max_percent: PercentLit,  // the site's limit
+  midnight: Instant,
+  center: Direction,  // of the Moon, as the site sees it at `midnight`
+}
+  claim are_apart(@moon.down)
+
+pub fn moonlight_for(viewpoint: Viewpoint, night: Span) -> Moonlight {
+  claim result.moon == moon_for(viewpoint, night)
+    and result.max_percent == viewpoint.max_moon_percent
+
+  midnight = night.middle()
+  Moonlight {
+    moon: moon_for(viewpoint, night),
+    max_percent: viewpoint.max_moon_percent,
+    midnight,
+    center: moon_formulas.seen_from(viewpoint, midnight).center,
+  }
+}
+
+pub fn Moonlight.distance_to(self, object: CatalogObject) -> MoonDistance {
+  degrees = @center.distance_to(object.direction_at(@midnight))
+  degrees.round().to_int(0, 180) else panic("it's at most half a turn")
 }
 
 // This goes by the rounded numbers that a member is shown, so a sheet never contradicts itself.
-pub fn Moon.bothers(
-  self,
-  max_percent: PercentLit,
-  distance: MoonDistance,
-  min_distance: MoonDistance?,
-) -> Bool {
-  if @percent_lit <= max_percent { return false }
-  distance < (min_distance else return true)
+pub fn Moonlight.bothers(self, object: CatalogObject, distance: MoonDistance) -> Bool {
+  if @moon.percent_lit <= @max_percent { return false }
+  distance < (object.min_moon_distance else return true)
 }

@@ -1,5 +1,4 @@
 import time
-import ./catalog { CatalogObject }
 import ./fixtures { is_in, m13, night_at, plan_on, viewpoint_at }
 import ./model {
   DrawnDay, DrawnHours, DrawnLatitude, DrawnLongitude, date, hundredths, moon_tolerance,

@@ -1,14 +1,13 @@
 // A night's plan: its darkness, its Moon, and what each object on a list does.
 import json { Json }
 import ./catalog { CatalogObject, MoonDistance }
-import ./moon { Moon }
-import ./moon_formulas
+import ./moon { Moon, Moonlight }
 import ./night
-import ./site { PercentLit, Viewpoint }
+import ./site { Viewpoint }
 import ./sky { Instant }
 import ./span { Span, any_covers, are_apart, are_inside, covers, overlaps }
-import ./track { Angle, Course, Track, horizon }
-import ./windows { is_up }
+import ./track { Angle, Course, Track, angle_of, horizon, lowest_usable_altitude, track_of }
+import ./windows { is_up, windows_in }
 
 pub data Sighting is Json {
   object: CatalogObject,
@@ -70,19 +69,15 @@ pub fn plan_for(viewpoint: Viewpoint, night_span: Span, objects: [CatalogObject]
   claim result.night == night_span and result.sightings.size == objects.size
   claim result.darkness == night.darkness_in(night_span, viewpoint.latitude, viewpoint.longitude)
 
-  spec trees = track.lowest_usable_altitude(viewpoint.min_altitude, viewpoint.elevation)
   claim every i, object in objects {
-    its_track = track.track_of(object, viewpoint.latitude, viewpoint.longitude, night_span)
+    track = track_of(object, viewpoint.latitude, viewpoint.longitude, night_span)
+    trees = lowest_usable_altitude(viewpoint.min_altitude, viewpoint.elevation)
     sighting = result.sightings[i]
     identical(sighting.object, object)
-      and its_track.latitude == track.angle_of(viewpoint.latitude)
-      and its_track.has_class_of(sighting.course)
-      and sighting.course == its_track.course()
-      and sighting.has_exact_windows(
-        result.darkness,
-        its_track.transit,
-        its_track.half_arc_above(trees),
-      )
+      and track.latitude == angle_of(viewpoint.latitude)
+      and track.has_class_of(sighting.course)
+      and sighting.course == track.course()
+      and sighting.has_exact_windows(result.darkness, track.transit, track.half_arc_above(trees))
   }
 
   claim result.moon == moon.moon_for(viewpoint, night_span)
@@ -96,47 +91,44 @@ pub fn plan_for(viewpoint: Viewpoint, night_span: Span, objects: [CatalogObject]
   }
 
   darkness = night.darkness_in(night_span, viewpoint.latitude, viewpoint.longitude)
-  usable = track.lowest_usable_altitude(viewpoint.min_altitude, viewpoint.elevation)
-  tonight = moon.moon_for(viewpoint, night_span)
-  moon_center = moon_formulas.seen_from(viewpoint, night_span.middle()).center
+  trees = lowest_usable_altitude(viewpoint.min_altitude, viewpoint.elevation)
+  moonlight = moon.moonlight_for(viewpoint, night_span)
   sightings = objects.map(object => {
-    path = track.track_of(object, viewpoint.latitude, viewpoint.longitude, night_span)
-    distance = moon.rounded_distance(moon_center, object.direction_at(night_span.middle()))
-    sighting_of(object, path, usable, darkness, tonight, distance, viewpoint.max_moon_percent)
+    track = track_of(object, viewpoint.latitude, viewpoint.longitude, night_span)
+    sighting_of(object, track, trees, darkness, moonlight)
   })
 
   var moonless = List<Span>()
-  if darkness is some(dark) { moonless = overlaps([dark], tonight.down) }
+  if darkness is some(dark) { moonless = overlaps([dark], moonlight.moon.down) }
 
-  Plan { night: night_span, darkness, moon: tonight, moonless, sightings }
+  Plan { night: night_span, darkness, moon: moonlight.moon, moonless, sightings }
 }
 
+// `trees` is the true altitude at which the object clears them.
 fn sighting_of(
   object: CatalogObject,
-  path: Track,
-  usable: Angle,
+  track: Track,
+  trees: Angle,
   darkness: Span?,
-  tonight: Moon,
-  moon_distance: MoonDistance,
-  max_moon_percent: PercentLit,
+  moonlight: Moonlight,
 ) -> Sighting {
-  require usable >= horizon
-  proved require are_apart(tonight.down)
-  claim identical(result.object, object) and path.has_class_of(result.course)
-  claim result.course == path.course()
+  require trees >= horizon
+  claim identical(result.object, object) and track.has_class_of(result.course)
+  claim result.course == track.course()
   claim result.has_sound_windows(darkness)
-  claim result.has_exact_windows(darkness, path.transit, path.half_arc_above(usable))
+  claim result.has_exact_windows(darkness, track.transit, track.half_arc_above(trees))
   claim result.has_sound_moon_free_windows()
-  claim result.has_exact_moon_free_windows(tonight, max_moon_percent)
+  claim result.has_exact_moon_free_windows(moonlight.moon, moonlight.max_percent)
 
-  var found = List<Span>()
+  var windows = List<Span>()
   if darkness is some(dark) {
-    found = windows.windows_in(dark, path.transit, path.half_arc_above(usable))
+    windows = windows_in(dark, track.transit, track.half_arc_above(trees))
   }
 
-  is_bothered = tonight.bothers(max_moon_percent, moon_distance, object.min_moon_distance)
-  moon_free_windows = if is_bothered { overlaps(found, tonight.down) } else { found }
-  Sighting { object, course: path.course(), windows: found, moon_distance, moon_free_windows }
+  moon_distance = moonlight.distance_to(object)
+  is_bothered = moonlight.bothers(object, moon_distance)
+  moon_free_windows = if is_bothered { overlaps(windows, moonlight.moon.down) } else { windows }
+  Sighting { object, course: track.course(), windows, moon_distance, moon_free_windows }
 }
 
 // There's no dusk if it never gets dark, or if it's already dark at noon.
