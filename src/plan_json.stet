@@ -71,7 +71,8 @@ spec fn are_times(sent: [Timestamp], times: [Instant]) -> Bool {
   sent.size == times.size and every i, at in times { is_time(sent[i], at) }
 }
 
-// It has the object's class, just the times of that class, and each window in its place.
+// It has the object's class, just the times of that class, each window in its place, and the time
+// to look.
 spec fn ObjectResponse.shows(self, sighting: Sighting) -> Bool {
   has_course = match sighting.course {
     :rises_and_sets(rise, transit, set) => @class is :rises_and_sets
@@ -90,6 +91,7 @@ spec fn ObjectResponse.shows(self, sighting: Sighting) -> Bool {
     and are_spans(@windows, sighting.windows)
     and @moon_distance == sighting.moon_distance
     and are_spans(@moon_free_windows, sighting.moon_free_windows)
+    and is_time_if_any(@look_at, time_to_look(sighting))
 }
 
 spec fn second_of(sent: Timestamp) -> Int { sent.to_parts().0 }
@@ -125,9 +127,6 @@ pub fn response_for(agenda: Agenda) -> PlanResponse {
   claim are_spans(result.moonless, plan.moonless)
   claim result.objects.size == plan.sightings.size
     and every i, sighting in plan.sightings { result.objects[i].shows(sighting) }
-  claim every i, sighting in plan.sightings {
-    is_time_if_any(result.objects[i].look_at, time_to_look(sighting))
-  }
 
   claim if fits_timestamp(plan.night.start) and fits_timestamp(plan.night.end) {
     every object in result.objects { object.has_sound_windows(result.darkness) }
@@ -158,10 +157,6 @@ fn moon_response(moon: Moon, night: Span) -> MoonResponse {
 
 fn object_response(sighting: Sighting) -> ObjectResponse {
   claim result.shows(sighting)
-  claim is_time_if_any(result.look_at, time_to_look(sighting))
-  claim result.class == sighting.course.class()
-  claim (result.rise is not none) == (result.class is :rises_and_sets)
-  claim (result.set is not none) == (result.class is :rises_and_sets)
 
   ObjectResponse {
     name: sighting.object.name,
