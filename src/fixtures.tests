@@ -1,7 +1,7 @@
 // Values that the tests of several modules build. Unlike model.tests, this uses the program's code.
 import time
-import tzdata
 import ./catalog { CatalogObject }
+import ./model { clocks_of }
 import ./night
 import ./plan { Plan, plan_for }
 import ./site { Viewpoint }
@@ -26,7 +26,7 @@ pub fn viewpoint_at(latitude: F64, longitude: F64, min_altitude: F64) -> Viewpoi
 }
 
 pub fn night_at(night_date: time.Date, longitude: F64, zone_name: Str = "UTC") -> Span {
-  night.night_of(night_date, longitude, tzdata.load(zone_name) else panic("that's a zone"))
+  night.night_of(night_date, longitude, clocks_of(zone_name))
 }
 
 pub fn plan_on(night_date: time.Date, viewpoint: Viewpoint, objects: [CatalogObject]) -> Plan {

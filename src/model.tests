@@ -1,6 +1,8 @@
 // A second, plain model of the sky, for tests to compare with. It calls nothing of the program's,
 // and uses other formulas: the Astronomical Almanac's short ones for the Sun and sidereal time.
 import time
+import tzdata
+import zone { Zone }
 
 // How far the model's altitudes may be from the program's, in degrees. The sky turns this far in
 // 12 seconds.
@@ -19,6 +21,7 @@ pub fn is_within(margin: F64, a: F64, b: F64) -> Bool { (a - b).abs() <= margin 
 
 pub fn date(text: Str) -> time.Date { time.Date.parse(text) else panic("that's a date") }
 pub fn utc(text: Str) -> Int { (time.parse(text) else panic("that's a time")).seconds() }
+pub fn clocks_of(name: Str) -> Zone { tzdata.load(name) else panic("that's a zone") }
 
 fn sine(degrees: F64) -> F64 { degrees.to_radians().sin() }
 fn cosine(degrees: F64) -> F64 { degrees.to_radians().cos() }

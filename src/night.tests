@@ -1,6 +1,7 @@
-import tzdata
 import ./fixtures { night_at }
-import ./model { DrawnDay, DrawnLatitude, DrawnLongitude, date, hundredths, tolerance, utc }
+import ./model {
+  DrawnDay, DrawnLatitude, DrawnLongitude, clocks_of, date, hundredths, tolerance, utc,
+}
 
 fn darkness_at(day_text: Str, latitude: F64, longitude: F64) -> Span? {
   darkness_in(night_at(date(day_text), longitude), latitude, longitude)
@@ -23,7 +24,7 @@ test "a night begins on its date by the site's calendar, on both sides of the da
     ("America/Adak", 173.2),
   )
 
-  clocks = tzdata.load(zone_name) else panic("that's a zone")
+  clocks = clocks_of(zone_name)
   start = night_at(date("2027-03-01"), longitude, zone_name).start
   expect clocks.to_local(Moment.from_seconds(start)).date == date("2027-03-01")
 }

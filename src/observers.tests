@@ -1,6 +1,6 @@
 // A member with one site and one list, for the tests of the club's examples.
-import tzdata
 import server/scenarios { TestClient }
+import ./model { clocks_of }
 import ./replies { Printed, SentPlan }
 import ./scenes { add_list, add_site, favorites, plan_query, sign_up }
 
@@ -23,7 +23,7 @@ pub fn Observer.replace_list(self, list: Str) {
 pub fn Observer.plan(self, night: Str) -> Printed {
   zone_name = @member.get("/sites/{@site}").text_at("time_zone")
   query = plan_query(@site, @list, night)
-  _ = replies.read_every_form(@member, query, tzdata.load(zone_name) else panic("that's a zone"))
+  _ = replies.read_every_form(@member, query, clocks_of(zone_name))
   replies.read_page(@member, query)
 }
 

@@ -1,11 +1,10 @@
 import csv
 import json
 import time
-import tzdata
 import server/scenarios { TestClient }
 import ./catalog { CatalogObject }
 import ./fixtures { m42, m81 }
-import ./model { DrawnAltitude, DrawnDay, DrawnLatitude, hundredths }
+import ./model { DrawnAltitude, DrawnDay, DrawnLatitude, clocks_of, hundredths }
 import ./observers { observer_at }
 import ./replies { SentPlan }
 import ./scenes {
@@ -247,7 +246,7 @@ fn plan_in_every_form(
     .put("min_altitude", trees)
     .finish()
   query = plan_query(add_site(member, site), add_list(member, whole_sky()), night)
-  replies.read_every_form(member, query, tzdata.load(place.time_zone) else panic("that's a zone"))
+  replies.read_every_form(member, query, clocks_of(place.time_zone))
 }
 
 type DrawnElevation = Int where -500 <= it <= 9000
@@ -285,7 +284,7 @@ test "in every form, dusk falls on the night's date by the site's calendar" {
     ann = sign_up("ann")
     for place in Place.all {
       dusk = plan_in_every_form(ann, place, 10.0, 10, "2027-03-01").dusk else panic("it gets dark")
-      clocks = tzdata.load(place.time_zone) else panic("that's a zone")
+      clocks = clocks_of(place.time_zone)
       expect clocks.to_local(dusk.moment()).date == model.date("2027-03-01")
     }
   })

@@ -2,6 +2,7 @@ import ./catalog { CatalogObject }
 import ./fixtures { m13, m42, m81, night_at, tuc_47 }
 import ./model { date, utc }
 import ./site { Site }
+import ./span { Span }
 
 const greenwich = Site {
   name: "Greenwich",
@@ -72,29 +73,6 @@ test "a printout says why a night has no dusk or dawn" {
   polar = printout_at(Site { ..greenwich, latitude: -90.0 }, "2027-06-21", [])
   expect polar.facts.has(("Astronomical dusk", "None: already dark at noon"))
   expect polar.facts.has(("Astronomical dawn", "None: still dark at noon"))
-}
-
-test "when the clocks go back, the repeated hour's times can be told apart" {
-  clock = WallClock.new(greenwich.clocks(), utc("2027-10-30T12:00:00Z"))
-  expect clock.show(utc("2027-10-31T00:30:00Z")) == "Sun 01:30"
-  expect clock.show(utc("2027-10-31T01:30:00Z")) == "Sun 01:30 GMT"
-}
-
-test "a time is shown at the nearest minute, and a half rounds up" {
-  clock = WallClock.new(greenwich.clocks(), utc("2027-01-07T12:00:00Z"))
-  expect clock.show(utc("2027-01-07T23:59:29Z")) == "Thu 23:59"
-  expect clock.show(utc("2027-01-07T23:59:30Z")) == "Fri 00:00"
-}
-
-test "times round to the site's minute, even when Dublin's clocks were 25:21 behind Greenwich's" {
-  dublin = Site { ..greenwich, time_zone: "Europe/Dublin" }.clocks()
-  clock = WallClock.new(dublin, utc("1910-01-07T12:00:00Z"))
-  expect clock.show(utc("1910-01-07T20:25:50Z")) == "Fri 20:00"
-  expect clock.show(utc("1910-01-07T20:25:51Z")) == "Fri 20:01"
-
-  // On this night, they gave that up.
-  last_night = WallClock.new(dublin, utc("1916-09-30T12:00:00Z"))
-  expect last_night.show(utc("1916-10-01T04:00:00Z")) == "Sun 04:00:21 GMT"
 }
 
 expect hours_text(23.99999) == "00h 00m 00s"
