@@ -1,6 +1,7 @@
-// A plan in words and local times, as the page and the sheet both show it.
+// The layout that the page and the sheet share: a plan's facts, and a row for each object.
 import zone
 import ./agenda { Agenda }
+import ./coordinates { declination_text, elevation_text, hours_text, position_text }
 import ./look_at { time_to_look }
 import ./plan { Plan, Sighting }
 import ./sky { Instant }
@@ -42,14 +43,12 @@ pub fn printout_of(agenda: Agenda) -> Printout {
 
   Agenda { site, plan, .. } = agenda
   clock = WallClock.new(site.clocks(), plan.night.start)
-  position = "{site.latitude.abs().to_fixed(4)}° {north_or_south(site.latitude)}, "
-    + "{site.longitude.abs().to_fixed(4)}° {if site.longitude < 0.0 { "W" } else { "E" }}"
 
   Printout {
     title: "{site.name}, night of {zone.format("%A %-d %B %Y", agenda.date.start_of_day())}",
     facts: [
       ("List", agenda.list_name),
-      ("Position", position),
+      ("Position", position_text(site.latitude, site.longitude)),
       ("Elevation", elevation_text(site.elevation)),
       ("Minimum altitude", "{site.min_altitude.round_to(2)}°"),
       ("Time zone", "{site.time_zone} ({clock.usual_offset.name} unless marked)"),
@@ -131,25 +130,3 @@ fn row_of(sighting: Sighting, clock: WallClock) -> List<Text> {
     clock.show_if_any(time_to_look(sighting)),
   ]
 }
-
-fn hours_text(hours: F64) -> Text {
-  seconds = nearest(hours * 3600.0) % 86_400  // The last half second rounds up to 0h.
-  "{(seconds / 3600).zero_pad(2)}h {(seconds / 60 % 60).zero_pad(2)}m {(seconds % 60).zero_pad(2)}s"
-}
-
-// These two have no sign, which a spreadsheet would take for the start of a formula.
-fn elevation_text(meters: F64) -> Text {
-  shown = meters.round_to(1)
-  if shown < 0.0 { "{-shown} m below sea level" } else { "{shown} m" }
-}
-
-fn declination_text(degrees: F64) -> Text {
-  minutes = nearest(degrees.abs() * 60.0)
-  "{(minutes / 60).zero_pad(2)}° {(minutes % 60).zero_pad(2)}′ {north_or_south(degrees)}"
-}
-
-fn north_or_south(degrees: F64) -> Str {
-  if degrees < 0.0 { "S" } else { "N" }
-}
-
-fn nearest(number: F64) -> Int { number.round().to_int() else panic("a coordinate is finite") }
