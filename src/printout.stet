@@ -5,6 +5,7 @@ import ./coordinates { declination_text, elevation_text, hours_text, position_te
 import ./look_at { time_to_look }
 import ./plan { Plan, Sighting }
 import ./sky { Instant }
+import ./span { Span }
 import ./wall_clock { WallClock }
 
 pub data Printout {
@@ -80,6 +81,12 @@ fn crossings_text(plan: Plan, times: [Instant], clock: WallClock) -> Text {
   if moon.is_up_at_noon(night) { "None: up all night" } else { "None: down all night" }
 }
 
+// Every window is listed, in order.
+spec fn lists_all(cell: Str, windows: [Span], clock: WallClock) -> Bool {
+  if windows.is_empty() { return cell == "None" }
+  cell == windows.map(window => clock.show_span(window)).join(" and ")
+}
+
 fn row_of(sighting: Sighting, clock: WallClock) -> List<Text> {
   claim result.size == headings.size and result[0] == sighting.object.name
 
@@ -97,22 +104,9 @@ fn row_of(sighting: Sighting, clock: WallClock) -> List<Text> {
       result[3] == "Never rises" and result[4] == "—" and result[5] == "—" and result[6] == "—"
   }
 
-  // Every window is listed, in order.
-  claim result[7]
-    == if sighting.windows.is_empty() {
-      "None"
-    } else {
-      sighting.windows.map(window => clock.show_span(window)).join(" and ")
-    }
-
+  claim lists_all(result[7], sighting.windows, clock)
   claim result[8] == "{sighting.moon_distance}°"
-  claim result[9]
-    == if sighting.moon_free_windows.is_empty() {
-      "None"
-    } else {
-      sighting.moon_free_windows.map(window => clock.show_span(window)).join(" and ")
-    }
-
+  claim lists_all(result[9], sighting.moon_free_windows, clock)
   claim result[10] == if time_to_look(sighting) is some(at) { clock.show(at) } else { "—" }
 
   Sighting { object, course, windows, moon_distance, moon_free_windows } = sighting

@@ -2,7 +2,6 @@ import ./catalog { CatalogObject }
 import ./fixtures { m13, m42, m81, night_at, tuc_47 }
 import ./model { date, utc }
 import ./site { Site }
-import ./span { Span }
 
 const greenwich = Site {
   name: "Greenwich",

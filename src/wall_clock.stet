@@ -36,12 +36,16 @@ fn WallClock.reading(self, minute: Instant) -> Text {
 }
 
 pub fn WallClock.show(self, at: Instant) -> Text {
-  claim result == @reading(@nearest_minute(at))
+  // The printout's claims call this, so they'd hold whatever it did. This one says that it rounds
+  // in the way that the proofs below are about.
+  claim result == @reading(rounded(at, @usual_offset))
 
   @reading(@nearest_minute(at))
 }
 
 pub fn WallClock.show_span(self, span: Span) -> Text {
+  // This repeats the body on purpose. The printout's claims call this too, so without it they'd
+  // still hold if an edit swapped a window's ends or dropped one.
   claim result == "{@show(span.start)} to {@show(span.end)}"
 
   "{@show(span.start)} to {@show(span.end)}"
