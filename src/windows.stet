@@ -11,6 +11,7 @@ pub spec fn is_up(transit: Int, half_arc: Int, at: Int) -> Bool {
 // A long night can catch an object both as it sets and when it rises again.
 pub fn windows_in(dark: Span, transit: Instant, half_arc: HalfArc) -> List<Span> {
   claim are_inside(result, [dark]) and are_apart(result)
+  claim if half_arc == 0 { result.is_empty() }
   claim every at: Int {
     any_covers(result, at) == (covers(dark, at) and is_up(transit, half_arc, at))
   }
