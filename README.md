@@ -1,222 +1,204 @@
 # Nightly object visibility
 
-An HTTP service that tells an observing club what will be up, and when, from each member's site.
-For a site, a list of objects and a night, it gives astronomical dusk and dawn, each object's rise,
-transit and set, and the windows when it's above the site's minimum altitude in a dark sky. An
-object that never sets or never rises is labeled so. It also gives the Moon's phase, rises and sets,
-the moonless darkness, when each object is free of the Moon, and one time to look at it. A plan comes
-as a web page, a sheet or JSON.
+This is an HTTP service that tells an observing club what will be up, and when, from each member's
+site. Members save their sites, and lists of the objects that they want to see. For a site, a list
+and a night, the service makes a plan. The plan says when the sky is dark, what the Moon does, when
+each object rises, transits and sets, when it's clear of your trees in a dark sky, and the best time
+to look at it. You can have a plan as a web page, as a sheet to print, or as JSON.
 
-## Running it
+## Getting a night's plan
 
-    stet build
-    tmp/main
+Build the server and start it. If others can reach it, read [Running a server](#running-a-server)
+first.
 
-It listens on `HOST` and `PORT` (127.0.0.1:8080), and keeps its data in the folder `DATA` (data/).
-Behind a TLS proxy, set `STET_BEHIND_PROXY=https`, and `HOSTS` to the names that it answers to.
+```sh
+stet build
+tmp/main
+```
 
-**Set `JOIN_CODE` on any server that others can reach.** `POST /join` then needs the same text in a
-field `code`, and gets 403 without it. If it isn't set, anyone may join. A code of under 12
-characters, even an empty one, stops the server at startup. Guesses aren't limited, so choose a long
-random one. Members need no code to sign in, so you can change it at a restart.
+In another terminal, join, save a site and a list, and ask for the plan. This needs curl 7.82 or
+later.
 
-**Stop the server before you replace its data,** as when you restore a backup. If the folder is
-replaced while it runs, a write can be acknowledged and then lost, and later writes and signing in
-get 503. `/healthz` doesn't show whether writes are being saved, and goes on saying `ok`.
+```sh
+cookies=$(mktemp)
+api() { route=$1; shift; curl -sS -b "$cookies" -c "$cookies" "127.0.0.1:8080$route" "$@"; }
+api /join --json '{"name": "ann", "password": "a long password"}' > /dev/null
+site=$(api /sites --json '{"name": "Greenwich", "latitude": 51.4769, "longitude": -0.0005,
+  "elevation": 46, "min_altitude": 20, "time_zone": "Europe/London"}' | cut -d'"' -f4)
+list=$(api /lists --json '{"name": "Showpieces", "objects": [
+  {"name": "M42", "ra_hours": 5.5881, "dec_degrees": -5.3911},
+  {"name": "M81", "ra_hours": 9.9259, "dec_degrees": 69.0653}]}' | cut -d'"' -f4)
+api "/plan.csv?site=$site&list=$list&night=2027-01-07"
+```
 
-Join, register a site and a list, and ask for a plan:
+That prints this sheet:
 
-    api() { path=$1; shift; curl -s -b cookies -c cookies "127.0.0.1:8080$path" "$@"; }
-    api /join --json '{"name": "ann", "password": "a long password"}'
-    site=$(api /sites --json '{"name": "Greenwich", "latitude": 51.4769, "longitude": -0.0005,
-      "elevation": 46, "min_altitude": 20, "time_zone": "Europe/London"}' | cut -d'"' -f4)
-    list=$(api /lists --json '{"name": "Showpieces", "objects": [
-      {"name": "M42", "ra_hours": 5.5881, "dec_degrees": -5.3911},
-      {"name": "M81", "ra_hours": 9.9259, "dec_degrees": 69.0653}]}' | cut -d'"' -f4)
-    api "/plan.csv?site=$site&list=$list&night=2027-01-07"
+```csv
+Plan,"Greenwich, night of Thursday 7 January 2027",,,,,,,,,
+List,Showpieces,,,,,,,,,
+Position,"51.4769° N, 0.0005° W",,,,,,,,,
+Elevation,46 m,,,,,,,,,
+Minimum altitude,20°,,,,,,,,,
+Time zone,Europe/London (GMT unless marked),,,,,,,,,
+Astronomical dusk,Thu 18:11,,,,,,,,,
+Astronomical dawn,Fri 06:02,,,,,,,,,
+Moon,"0% lit, waxing",,,,,,,,,
+Moonrise,Fri 08:47,,,,,,,,,
+Moonset,Thu 15:29,,,,,,,,,
+Moonless darkness,Thu 18:11 to Fri 06:02,,,,,,,,,
+Moon ignored up to,0% lit,,,,,,,,,
+,,,,,,,,,,
+Object,RA (J2000),Dec (J2000),Class,Rise,Transit,Set,Viewing windows,From Moon,Moon-free windows,Look at
+M42,05h 35m 17s,05° 23′ S,Rises and sets,Thu 16:52,Thu 22:28,Fri 04:03,Thu 19:16 to Fri 01:39,140°,Thu 19:16 to Fri 01:39,Thu 22:28
+M81,09h 55m 33s,69° 04′ N,Circumpolar,—,Fri 02:48,—,Thu 18:11 to Fri 06:02,131°,Thu 18:11 to Fri 06:02,Fri 02:48
+```
 
-Or open http://127.0.0.1:8080/ in a browser, sign in, and choose the plan there.
+So M42 is clear of the trees from 19:16 to 01:39, and is best at 22:28. M81 never sets, and is in
+view from dusk to dawn. To see the plan as a page, open http://127.0.0.1:8080/ and sign in as ann.
+To run the example again, change `/join` to `/login`.
 
 | Route | What it does |
 |-|-|
-| `POST /join`, `/login`, `/logout` | Accounts. A session is a cookie |
-| `DELETE /me` | Deletes your account, sites and lists. It gets 403 without your `password` |
-| `GET`, `POST /sites` and `GET`, `PATCH`, `DELETE /sites/:id` | Your sites |
-| `GET`, `POST /lists` and `GET`, `PUT`, `DELETE /lists/:id` | Your lists, which hold up to 50,000 objects in all |
-| `GET /plan?site=ID&list=ID&night=DATE` | The plan for the night that begins on that date, as a page |
-| `GET /plan.csv?…` | The same, as a sheet to print |
-| `GET /plan.json?…` | The same, as JSON, with times in UTC |
-| `GET /healthz` | Whether the server is up, and not whether writes are being saved |
+| `POST /join`, `/login`, `/logout` | These make an account, and start and end a session, which is a cookie. |
+| `DELETE /me` | This deletes your account, sites and lists. It gets 403 without your `password`. |
+| `GET`, `POST /sites` and `GET`, `PATCH`, `DELETE /sites/:id` | These keep your sites. |
+| `GET`, `POST /lists` and `GET`, `PUT`, `DELETE /lists/:id` | These keep your lists, which hold up to 50,000 objects in all. |
+| `GET /plan?site=ID&list=ID&night=DATE` | This gives the plan for the night that begins on that date, as a page. |
+| `GET /plan.csv?…` and `GET /plan.json?…` | These give the same plan as a sheet, and as JSON with times in UTC. |
+| `GET /healthz` | This says `ok` if the server is up. |
 
 Latitude is in degrees north, longitude in degrees east, elevation in meters and minimum altitude in
 degrees. An object's coordinates are J2000. The page and the sheet show times in the site's
 `time_zone`, which is UTC if it's left out. NOTES.md has the finer rules and the limits.
+
+## Reading a plan
+
+### Darkness and viewing windows
+The darkness runs from astronomical dusk to dawn. An object's viewing windows are the stretches of
+it when the object is above the site's minimum altitude, which this page calls your trees.
 
 A plan has one dark stretch. Within 6° of a pole, as the polar night begins or ends, a night can
 have two. The plan has the deeper one, and leaves out the other, in which the Sun is less than 0.02°
 past the limit. At 89° that's minutes, but at 89.95° N, 150° W on 2027-01-28 it's five hours, and
 the plan keeps three.
 
-## The Moon
-An object's Moon-free windows are its viewing windows, less the time when a Moon that bothers it is
-up. The Moon bothers every object, unless one of two limits says otherwise:
+### The Moon
+The moonless darkness is all of the darkness when the Moon is down, whatever your limits are. An
+object's Moon-free windows are its viewing windows, less the time when a Moon that bothers it is up.
+The Moon bothers every object for the whole night, unless one of two limits says otherwise:
+- A site's `max_moon_percent` is a whole number from 0 to 100, and is 0 if it's left out. A Moon
+  that's at most this percent lit bothers no object.
+- An object's `min_moon_distance` is a whole number from 0 to 180. A Moon that's at least this many
+  degrees away doesn't bother that object. If it's left out or null, the object has no such limit.
 
-| Field | Of | The Moon doesn't bother | If it's left out |
-|-|-|-|-|
-| `max_moon_percent`, 0 to 100 | A site | Any object, if it's at most this percent lit | 0 |
-| `min_moon_distance`, 0 to 180 | An object | That object, if it's at least this many degrees away | No limit |
-
-The JSON has `moon` (with `percent_lit`, `waxing`, `up_at_noon`, `rises` and `sets`), `moonless`,
-and each object's `moon_distance` and `moon_free_windows`.
+The limits are compared with the rounded numbers that the plan shows. The JSON has `moon` (with
+`percent_lit`, `waxing`, `up_at_noon`, `rises` and `sets`), `moonless`, and each object's
+`moon_distance` and `moon_free_windows`.
 
 The Moon's place is right to about 0.02° today, and to about 0.03° back to 1900. That moves a rise
 or a set by seconds, or by minutes where the Moon skims the horizon. Later years depend on how the
 Earth's spin slows, which the program leaves out. By the usual forecast, the error grows to about
 0.04° in 2100 and 0.08° in 2200, and that forecast is itself uncertain.
 
-Data from before the Moon was added opens with neither limit set. An older release can't read the
-rows that this one saves, so keep a backup if you may go back.
+### The time to look
+An object's time to look is the second of its Moon-free windows when it stands highest, which is the
+one nearest to any of its transits. Of two seconds that tie, it's the earlier. It's the column "Look
+at" on the page and the sheet, and `look_at` in the JSON.
 
-## The time to look
-An object's time to look is the second of the darkness when it stands highest, which is the one
-nearest to any of its transits. If the Moon bothers it, that's chosen from the moonless darkness, if
-the night has any. Of two seconds that tie, it's the earlier. It's the last column of the page and
-the sheet, "Look at", and each object's `look_at` in the JSON.
+An object that only clears your trees in moonlight gets the highest second of its viewing windows
+instead, and its Moon-free windows say "None". One with no viewing window has "—" and null, as when
+it never rises or the night doesn't get dark.
 
-It's never a time when the object is behind your trees. One that only clears them in moonlight gets
-its highest moonlit second, and its Moon-free windows say "None". One with no viewing window has "—"
-and null, as when it never rises or the night doesn't get dark.
-
-## Names on the sheet
+### Names on the sheet
 So that a spreadsheet leaves it alone, an object's or a list's name has an apostrophe before it on
 the sheet if it looks like a formula, or like a number that would be changed, as `=1+1`, `+40 1234`
-and `1-2` do. It also has one if it reads as a date, which means that it has all three of these:
-- at least one digit
-- exactly one month, in English and in any case: in full, as its first three letters, or as "Sept"
-- nothing else but more digits, spaces, hyphens, slashes, periods, commas and colons.
+and `1-2` do. It also has one if it reads as a date, which means that all three of these are true:
+- It has at least one digit.
+- It has exactly one month, in English and in any case: in full, as its first three letters, or as
+  "Sept".
+- It has nothing else but more digits, spaces, hyphens, slashes, periods, commas and colons.
 
 So `Mar 50` and `March 2027` get one. The apostrophe shows in print, so `M42`, `NGC 6946` and `May`
 don't. Spreadsheets differ, and yours may still change other names, such as one with a month in
 another language. The page and the JSON add no apostrophe.
 
+## Running a server
+
+The server listens on `HOST` and `PORT` (127.0.0.1:8080), and keeps its data in the folder `DATA`
+(data/). Behind a TLS proxy, set `STET_BEHIND_PROXY=https`, and `HOSTS` to the names that it answers
+to.
+
+**Set `JOIN_CODE` on any server that others can reach.** `POST /join` then needs the same text in a
+field `code`, and gets 403 without it. If it isn't set, anyone may join. A code of under 12
+characters, even an empty one, stops the server at startup. Guesses aren't limited, so choose a long
+random one. Whoever has it may make any number of accounts, and about a dozen full ones can use up a
+server of 256 MB. Members need no code to sign in, so you can change it at a restart.
+
+**Stop the server before you replace its data,** as when you restore a backup. If the folder is
+replaced while it runs, a write can be acknowledged and then lost, and later writes and signing in
+get 503. `/healthz` doesn't show whether writes are being saved, and goes on saying `ok`.
+
+**Keep a backup if you may go back to a release from before the Moon was added.** Its data opens in
+this one, with neither limit on the Moon set, but it can't read the rows that this one saves.
+
 ## What's proved
-Each proof is about calls that return, and takes Stet's libraries at their word.
 
-The astronomy itself is only tested: where the Sun, the Moon and each object are, when a night
-begins and ends, when an object rises, transits, sets and clears the trees, how full the Moon is,
-and how far it is from each object. The proofs start from the program's own figures for those.
+The proofs start from the program's own figures for the Sun, the Moon and each object, and stop
+short of the text that's sent. They're about calls that return, and they trust Stet's libraries and
+who is signed in. [The next section](#whats-only-tested) has the rest, under the same subjects.
 
-**The plan**
-- In a computed plan, each object is exactly one of rising and setting, circumpolar or never rising.
-  That goes by the site's latitude and the object's declination on the night, for a horizon 34′
-  down. Only the first kind has rise and set times.
-- In every plan, cached or not, each window lies inside the darkness, and the darkness inside the
-  night. An object's windows are in order and never touch, and one that never rises has none.
-- In a computed plan, an object's windows cover just the seconds when it's dark and the object is
-  above that site's trees.
-- The Sun is over 18° down in the first and last seconds of the darkness, and isn't in the night's
-  seconds just outside it. That it stays down in between is only tested. So is that there's no other
-  dark stretch, which holds only up to 84° of latitude (see above).
-- A night only has no darkness if the Sun isn't that low at any of its minutes.
-- There's a dusk just when the darkness starts after noon, and a dawn just when it ends before the
-  next noon.
-- A plan is for the date that you asked for, on either side of the date line. Only the step that
-  moves a noon to that date is proved, and the rest is tested.
+- **Darkness.** It lies inside the night. The Sun is over 18° down in its first and last seconds,
+  and not in the night's seconds just outside it. A night has none only if the Sun isn't that low at
+  any of its minutes. There's a dusk and a dawn unless the darkness reaches that end of the night.
+- **Classes.** Each object is exactly one of rising and setting, circumpolar or never rising, by the
+  site's latitude and its own declination that night. Only the first kind has rise and set times.
+- **Windows.** Viewing windows cover just the dark seconds when the object is above your trees, and
+  Moon-free windows cover just those of them when the Moon is down or doesn't bother it. Both kinds
+  are in order and never touch. Rounding moves a time by at most 30 seconds, and never makes windows
+  overlap, or takes one outside the rounded darkness or its rounded viewing window.
+- **The Moon.** It's up or down as the program's formula says, at each of the night's minutes and on
+  both sides of each rise and set. The rises and sets are just the seconds when the plan's Moon
+  comes up or goes down. The moonless darkness covers just the dark seconds when it's down.
+- **The time to look.** An object has one just when it has a viewing window, and it's inside one.
+  It's the second nearest to a transit, chosen as [described above](#the-time-to-look).
+- **The three forms.** The JSON is given the plan's own dusk, dawn, darkness, Moon and objects, to
+  the second. The page and the sheet share one layout, which has the plan's dusk, dawn and moonless
+  darkness, and a row for each object with all that the JSON has for it.
+- **Edits and the cache.** Each request looks up its plan by the site and the list as they're stored
+  then. Once a site's position, minimum altitude or limit on the Moon is edited, no later request
+  looks up its older plans. A plan is cached under all that it's made from, and reads back the same.
+- **Privacy.** Only its owner can open a site or a list, and no route can add, change or remove
+  another member's. What others have saved makes no difference to what you get when you look one up.
+- **Joining.** The step that makes an account is reached only by joining, after the check of the
+  club's code has passed. Where there's a code, that check passes just for the same text.
+- **Leaving.** The step that removes an account is reached only by leaving, through the check of the
+  password that was sent. Having just signed in never stands in for the password, and the step that
+  resets one is never used. The step that clears out a leaver's sites and lists leaves none of them.
 
-**The Moon**
-- In every plan, cached or not, an object's Moon-free windows lie inside its viewing windows, and
-  the moonless darkness lies inside the darkness. Their stretches are in order, and never touch.
-- In a computed plan, an object's Moon-free windows cover just the seconds of its viewing windows
-  when the Moon is down or doesn't bother it. The moonless darkness covers just the dark seconds
-  when the Moon is down.
-- The plan's Moon is up or down as the program's formula for its upper edge says, at each of the
-  night's minutes and on both sides of each rise and set. The seconds in between are only tested.
-- The rises and sets are just the seconds when the plan's Moon comes up or goes down, in order.
-
-**The time to look**
-- In every plan, cached or not, an object has a time to look just when it has a viewing window. The
-  time is inside one of those windows, and so inside the darkness.
-- Of all the seconds in the object's Moon-free windows, it's the nearest to a transit, and the
-  earliest of any that tie. If there are no Moon-free windows, the viewing windows are used instead.
-  That the object stands highest then is only tested.
-- In a computed plan, it's the second that the first paragraph of "The time to look" describes,
-  whenever the object is above the trees at that second.
-
-**What a member is sent**
-- The JSON has the plan's own dusk, dawn, darkness, Moon and moonless darkness. It has each object's
-  class, times, windows, distance from the Moon, Moon-free windows and time to look, in order and to
-  the second. So the rules on windows hold of it too.
-- The printout that the page and the sheet share has the plan's dusk, dawn and moonless darkness,
-  and a row for each object with all that the JSON has for it. Its other facts, such as the
-  moonrise, are only tested.
-- Those proofs stop short of the text that's sent. Putting a time on the site's clocks, and writing
-  the HTML, the CSV and the JSON, are only tested.
-- Rounding moves a time by at most 30 seconds. After it, windows are still inside the rounded
-  darkness and in order, and don't overlap, though they may meet or have no length. The same goes
-  for Moon-free windows, inside the rounded viewing windows.
-
-**Editing a site**
-- No route can change a site's position, minimum altitude or limit on the Moon without raising its
-  revision, and a revision never goes back.
-- The page, the sheet and the JSON each look up a plan by the site and the list as they're stored at
-  that request. The cache's key has the site's id, revision, position, minimum altitude and limit on
-  the Moon, each object with its own limit, and the night. If any of those differs, so does the key.
-- What's cached is the plan for its key, and it reads back as it was written. That the library's
-  cache never gives another key's plan is only tested.
-- Each request hands the plan that it looked up to the code that lays out its reply, and sends what
-  that returns. No other code uses the cache.
-
-**Privacy,** taking sign-in on trust
-- A stored site or list can only be opened for its owner, who always finds it under its id.
-- No route can add, change or remove another member's site or list.
-- Another member's rows make no difference to what looking up a site or a list gives, or to how it's
-  refused. The routes that list them, the replies to writes, and the sign-in routes are only tested.
-- The change that removes a member's rows leaves none of their sites or lists. That it runs when
-  they leave is only tested.
-
-**Joining and leaving**
-- Only `POST /join` uses server/members' calls that make an account, and it signs someone up only
-  after the check of the code has passed. Where there's a code, that check passes just for the same
-  text. Reading the code from the setting and from the request is only tested.
-- Whatever a request holds, only `DELETE /me` uses server/members' call that removes an account, and
-  only from inside its `delete_account`, which checks the password. That's given the password that
-  the request sent, and having just signed in never stands in for it.
-- The routes for accounts can't start a change of their own to the data, and nothing uses the call
-  that replaces or clears a password without asking for the old one.
-- The check itself is the library's. That it refuses a wrong or missing password, leaves your sites
-  and lists alone then, and accepts the right one, is only tested. So is that the route removes no
-  account by some other way through the library than the calls above.
-
-## What's checked as it runs
-- Every write is refused if it goes over the quota of sites or of lists, or raises the objects in a
-  member's lists to more than 50,000. The proved rules on who may change a row, and on revisions,
-  are checked at every write too.
-- A plan that's read from the cache is checked against the rules on windows.
+Some rules are checked as the server runs. Each write is checked against the limits on a member's
+sites, lists and objects, and each plan from the cache against the order and bounds of its windows.
 
 ## What's only tested
-Besides what's named above:
-- The astronomy. It's compared with worked examples from Meeus's *Astronomical Algorithms*, and with
-  a separate model from pole to pole over the years 1900 to 2200, to 0.05° of altitude. Each window
-  is checked to lie between a rise and a set, if the object has those.
-- The Moon's place and phase. They're compared with Meeus's examples, with seven total eclipses of
-  the Sun from 1919 to 2186, and with a separate, rougher model from pole to pole over the years
-  1900 to 2200, to 0.1°. Its rises and sets are compared with that model, and with the club's
-  examples.
-- That a time to look agrees with the club's examples, and that the separate model has the object
-  above the trees in a dark sky then.
-- The text that's sent. The page, the sheet and the JSON are read back and compared, at sites on
-  both sides of the date line and below sea level, on nights when the clocks change, and in the
-  polar night.
-- The escaping of names, and which of them get an apostrophe on the sheet. The tests read the CSV
-  back, and don't open it in a spreadsheet.
-- The cache, through all three forms: against a plain model over runs of edits and crashes, with
-  requests that race with an edit, and that a browser is told to keep no copy.
-- That members can't learn of each other's rows by any route, and that an acknowledged write
-  survives a crash.
-- That a refused sign-up doesn't show whether the name is taken, that the club's code isn't sent,
-  logged or saved, and that a short one stops the server before it touches the data.
-- The limit on objects: with lists that arrive at once, on data that's already over it, and that a
-  member who reaches it leaves a server of 256 MB room for another's plan of 10,000 objects, in
-  under a second.
-- That older data opens with neither limit on the Moon, and that a bad limit changes nothing.
-- The longest list, through the built server, and that naming a member's lists doesn't copy them.
+
+- **The astronomy.** This is where the Sun, the Moon and each object are, when a night begins and
+  ends, and so which date it has, when an object rises, transits, sets and clears the trees, and how
+  full and how far off the Moon is. It's compared with examples from the club and from Meeus's
+  *Astronomical Algorithms*, with seven total eclipses, and with a separate model from pole to pole
+  over the years 1900 to 2200, to 0.05° of altitude, or 0.1° for the Moon.
+- **Darkness.** The Sun stays down all through it, and up to 84° of latitude there's no other.
+- **Windows.** Each lies between a rise and a set, if the object has those.
+- **The Moon.** It's rightly up or down in the seconds between the night's minutes.
+- **The time to look.** The object really stands highest then.
+- **The three forms.** The text that's sent is read back and compared, on both sides of the date
+  line, when clocks change and in the polar night. That covers local times, the other facts at the
+  top of a plan, the escaping of names and the apostrophes. No test opens a real spreadsheet.
+- **Edits and the cache.** The cache never gives the wrong plan, even after crashes or in a race
+  with an edit, and browsers are told to keep no copy.
+- **Privacy.** No reply from any route shows anything of another member's sites or lists.
+- **Joining.** The code is rightly read from the setting and the request, and is never sent, logged
+  or saved. A short one stops the server, and a refusal doesn't show whether a name is taken.
+- **Leaving.** The right password is accepted, and your sites and lists then go. A wrong or missing
+  one is refused and changes nothing, and no route removes an account in some other way.
+- **Storage and limits.** An acknowledged write survives a crash, older data opens, and a bad value
+  changes nothing. The limit on objects holds when lists arrive at once. A member who reaches it
+  leaves a server of 256 MB room to make another's plan of 10,000 objects in under a second.
